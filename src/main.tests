@@ -1,0 +1,36 @@
+// These tests run the real main on a simulated network and clock.
+import server/scenarios { checkpoint, send_sigterm, write_bytes }
+
+fn with_server(scenario: fn()) {
+  scenarios.run(main, settings: ["--listen", "127.0.0.1:8090"], scenario)
+}
+
+// Sends text on the named connection, which stays open, and returns what arrives within a second.
+fn send(connection: Str, text: Str) -> Text {
+  write_bytes(connection, text, 1s).bytes().utf8_lossy()
+}
+
+test "a layout is acknowledged with its counts" with scenarios {
+  with_server(() => {
+    expect send("a", "\nLAYOUT NSSF  NSXF\r\n")
+      == "OK rows=2 columns=4 sample=3 no_effect=2 full_effect=2 unused=1\n"
+  })
+}
+
+test "a refused line is named, and nothing after it is carried out" with scenarios {
+  with_server(() => {
+    reply = write_bytes("a", "\nLAYOUT NSF NQF\nLAYOUT NF NF\n", 1s)
+    expect reply.bytes() == "ERROR bad_role line 2: a layout's wells are S, N, F or X\n"
+    expect reply.is_closed()
+  })
+}
+
+test "a shutdown doesn't wait for an idle client" with scenarios {
+  with_server(() => {
+    expect send("a", "LAYOUT NF NF\n").starts_with("OK ")
+    since = checkpoint()
+    send_sigterm()
+    expect since.exit_codes() == [0]
+    expect checkpoint().at - since.at < 1000
+  })
+}
