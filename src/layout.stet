@@ -1,5 +1,5 @@
 // What each well of a plate is for.
-import ./position { max_columns, max_rows }
+import ./position { Position, max_columns, max_rows }
 import ./refusal { Refusal }
 
 // A standard deviation takes two readings.
@@ -39,3 +39,22 @@ fn parse_role(letter: u8) -> Role {
 }
 
 pub fn Layout.count(self, role: Role) -> Size { @roles.count(each => each == role) }
+
+// Returns the position of the well whose role is `roles[index]`.
+pub fn Layout.position_at(self, index: Size) -> Position {
+  require index < @roles.size
+
+  claim result.row < @rows and result.column < @columns
+  claim result.row * @columns + result.column == index
+
+  Position { row: index / @columns, column: index % @columns }
+}
+
+// Returns none if the position is off the plate.
+pub fn Layout.index_of(self, position: Position) -> Size? {
+  claim (result is not none) == (position.row < @rows and position.column < @columns)
+  claim if result is some(index) { index < @roles.size and @position_at(index) == position }
+
+  if position.row >= @rows or position.column >= @columns { return none }
+  position.row * @columns + position.column
+}

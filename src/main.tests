@@ -17,6 +17,25 @@ test "a layout is acknowledged with its counts" with scenarios {
   })
 }
 
+test "every well is reported once, in the layout's order, however its reading came" with scenarios {
+  with_server(() => {
+    _ = send("a", "LAYOUT NSSF NSXF\n")
+    expect send("a", "PLATE p1\nREAD B03 7 200\nEXCLUDE A2\nREAD A1 1e1 55.5 NA -2") == ""
+    expect send("a", "00\nREAD B2 0\nEND\n").lines() == [
+      "PLATE p1 wells=8",
+      "WELL A1 no_effect 10 control",
+      "WELL A2 sample 55.5 excluded",
+      "WELL A3 sample NA missing",
+      "WELL A4 full_effect -200 control",
+      "WELL B1 no_effect NA missing",
+      "WELL B2 sample 0 measured",
+      "WELL B3 unused 7 excluded",
+      "WELL B4 full_effect 200 control",
+      "END p1",
+    ]
+  })
+}
+
 test "a refused line is named, and nothing after it is carried out" with scenarios {
   with_server(() => {
     reply = write_bytes("a", "\nLAYOUT NSF NQF\nLAYOUT NF NF\n", 1s)

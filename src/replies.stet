@@ -1,12 +1,14 @@
 // Writes the lines that a client is sent.
 import ./layout { Layout, Role }
 import ./refusal { Refusal }
+import ./report { Report, WellResult }
 import ./session { Reply }
 
 pub fn text(reply: Reply) -> Text {
   match reply {
     :nothing => ""
     :layout_set(layout) => layout_line(layout)
+    :report(report) => report_lines(report).join("")
   }
 }
 
@@ -14,6 +16,16 @@ pub fn text(reply: Reply) -> Text {
 fn layout_line(layout: Layout) -> Text {
   counts = Role.all.map(role => "{role.name}={layout.count(role)}").join(" ")
   "OK rows={layout.rows} columns={layout.columns} {counts}\n"
+}
+
+fn report_lines(report: Report) -> List<Text> {
+  header = "PLATE {report.name} wells={report.wells.size}\n"
+  [header] + report.wells.map(well => well_line(well)) + ["END {report.name}\n"]
+}
+
+fn well_line(well: WellResult) -> Text {
+  reading = well.reading.map(value => "{value}") else "NA"
+  "WELL {well.position.name()} {well.role.name} {reading} {well.status.name}\n"
 }
 
 pub fn refusal_line(refusal: Refusal, line_number: Int) -> Text {

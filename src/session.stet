@@ -1,19 +1,49 @@
 // What one connection has agreed, and what each command does to that.
 import ./layout { Layout }
+import ./plate { Plate }
+import ./position { Column, Position }
 import ./protocol { Command }
+import ./refusal { Refusal }
+import ./report { Report }
 
-pub type Session { layout: Layout? = none }
+pub type Session { layout: Layout? = none, plate: Plate? = none }
 
-pub type Reply = nothing | layout_set(Layout)
+pub type Reply = nothing | layout_set(Layout) | report(Report)
 
 pub fn Session.new() -> Session { Session {} }
 
 pub fn Session.apply(edit self, command: Command) -> Reply {
   match command {
-    :blank => :nothing
+    :blank => {}
     :set_layout(layout) => {
+      @check_between_plates()
       @layout = layout
-      :layout_set(layout)
+      return :layout_set(layout)
+    }
+    :begin_plate(name) => {
+      @check_between_plates()
+      @plate = Plate(name, @layout else fail Refusal.no_layout)
+    }
+    :record(first, readings) => {
+      edit plate = @plate else fail Refusal.no_plate
+      for offset, reading in readings {
+        column = Column.of(first.column + offset) else fail Refusal.no_such_well
+        plate.record(Position { row: first.row, column }, reading)
+      }
+    }
+    :exclude(positions) => {
+      edit plate = @plate else fail Refusal.no_plate
+      for position in positions { plate.exclude(position) }
+    }
+    :end_plate => {
+      plate = @plate.take() else fail Refusal.no_plate
+      return :report(report.assess(plate))
     }
   }
+
+  :nothing
+}
+
+fn Session.check_between_plates(self) {
+  if @plate is not none { fail Refusal.plate_open }
 }

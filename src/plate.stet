@@ -1,0 +1,55 @@
+// A plate whose readings are arriving.
+import ./layout { Layout, Role }
+import ./position { Position }
+import ./refusal { Refusal }
+
+// In this range, no square or ratio that the statistics take can overflow, or vanish to 0.
+pub type Reading = F64 where it == 0.0 or 1e-30 <= it.abs() <= 1e30
+
+// What the client has said that a well reads.
+pub type Entry = unsent | no_reading | reads(Reading)
+
+pub data Well { position: Position, role: Role, entry: Entry = :unsent, is_excluded: Bool = false }
+
+pub type Plate {
+  pub readonly name: Text,
+  pub readonly layout: Layout,
+  pub readonly wells: List<Well>,
+}
+  // Whatever is sent, a plate has the wells of its layout, each in its place and with its role.
+  claim @wells.size == @layout.roles.size
+  claim every index, well in @wells {
+    well.position.row * @layout.columns + well.position.column == index
+      and well.position.column < @layout.columns
+      and well.role == @layout.roles[index]
+  }
+
+pub fn Plate.new(name: Str, layout: Layout) -> Plate {
+  // Nothing is carried over from another plate.
+  claim result.layout == layout
+  claim every well in result.wells { well.entry is :unsent and not well.is_excluded }
+
+  wells = List.filled_by(layout.roles.size, index => Well {
+    position: layout.position_at(index),
+    role: layout.roles[index],
+  })
+
+  Plate { name, layout, wells }
+}
+
+// A well is read once. If two readings disagree, only the client can say which is right.
+pub fn Plate.record(edit self, position: Position, reading: Reading?) {
+  index = @layout.index_of(position) else fail Refusal.no_such_well
+  if @wells[index].entry is not :unsent { fail Refusal.already_read }
+  @wells[index].entry = if reading is some(value) { :reads(value) } else { :no_reading }
+}
+
+// A well may be excluded before or after it's read.
+pub fn Plate.exclude(edit self, position: Position) {
+  index = @layout.index_of(position) else fail Refusal.no_such_well
+  @wells[index].is_excluded = true
+}
+
+pub fn Well.reading(self) -> Reading? {
+  if @entry is :reads(value) { value } else { none }
+}
