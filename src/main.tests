@@ -10,6 +10,8 @@ fn send(connection: Str, text: Str) -> Text {
   write_bytes(connection, text, 1s).bytes().utf8_lossy()
 }
 
+const criteria = "CRITERIA full_effect=higher min_controls=2 min_z_prime=0.5\n"
+
 test "a layout is acknowledged with its counts" with scenarios {
   with_server(() => {
     expect send("a", "\nLAYOUT NSSF  NSXF\r\n")
@@ -19,10 +21,10 @@ test "a layout is acknowledged with its counts" with scenarios {
 
 test "every well is reported once, in the layout's order, however its reading came" with scenarios {
   with_server(() => {
-    _ = send("a", "LAYOUT NSSF NSXF\n")
+    _ = send("a", "LAYOUT NSSF NSXF\n{criteria}")
     expect send("a", "PLATE p1\nREAD B03 7 200\nEXCLUDE A2\nREAD A1 1e1 55.5 NA -2") == ""
     expect send("a", "00\nREAD B2 0\nEND\n").lines() == [
-      "PLATE p1 wells=8",
+      "PLATE p1 rejected reason=too_few_controls z_prime=NA wells=8",
       "WELL A1 no_effect 10 control",
       "WELL A2 sample 55.5 excluded",
       "WELL A3 sample NA missing",
@@ -33,6 +35,19 @@ test "every well is reported once, in the layout's order, however its reading ca
       "WELL B4 full_effect 200 control",
       "END p1",
     ]
+  })
+}
+
+test "each plate gets a verdict on its own usable controls" with scenarios {
+  with_server(() => {
+    expect send("a", criteria) == "OK\n"
+    _ = send("a", "LAYOUT NNNNFFF\n")
+    expect send("a", "PLATE p\nREAD A1 5 10 15 900 125 130 135\nEXCLUDE A4\nEND\n").lines()[0]
+      == "PLATE p accepted reason=none z_prime=0.75 wells=7"
+    expect send("a", "PLATE q\nREAD A1 5 10 15 NA 45 50 55\nEND\n").lines()[0]
+      == "PLATE q rejected reason=poor_separation z_prime=0.25 wells=7"
+    expect send("a", "PLATE r\nREAD A1 125 130 135 NA 5 10 15\nEND\n").lines()[0]
+      == "PLATE r rejected reason=reversed_controls z_prime=0.75 wells=7"
   })
 }
 

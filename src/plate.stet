@@ -1,6 +1,7 @@
 // A plate whose readings are arriving.
 import ./layout { Layout, Role }
 import ./position { Position }
+import ./quality { Criteria }
 import ./refusal { Refusal }
 
 // In this range, no square or ratio that the statistics take can overflow, or vanish to 0.
@@ -14,6 +15,7 @@ pub data Well { position: Position, role: Role, entry: Entry = :unsent, is_exclu
 pub type Plate {
   pub readonly name: Text,
   pub readonly layout: Layout,
+  pub readonly criteria: Criteria,
   pub readonly wells: List<Well>,
 }
   // Whatever is sent, a plate has the wells of its layout, each in its place and with its role.
@@ -24,9 +26,9 @@ pub type Plate {
       and well.role == @layout.roles[index]
   }
 
-pub fn Plate.new(name: Str, layout: Layout) -> Plate {
+pub fn Plate.new(name: Str, layout: Layout, criteria: Criteria) -> Plate {
   // Nothing is carried over from another plate.
-  claim result.layout == layout
+  claim result.layout == layout and identical(result.criteria, criteria)
   claim every well in result.wells { well.entry is :unsent and not well.is_excluded }
 
   wells = List.filled_by(layout.roles.size, index => Well {
@@ -34,7 +36,7 @@ pub fn Plate.new(name: Str, layout: Layout) -> Plate {
     role: layout.roles[index],
   })
 
-  Plate { name, layout, wells }
+  Plate { name, layout, criteria, wells }
 }
 
 // A well is read once. If two readings disagree, only the client can say which is right.
@@ -52,4 +54,19 @@ pub fn Plate.exclude(edit self, position: Position) {
 
 pub fn Well.reading(self) -> Reading? {
   if @entry is :reads(value) { value } else { none }
+}
+
+pub fn Well.is_left_out(self) -> Bool { @is_excluded or @role is :unused }
+
+// A usable well, which was read and isn't left out.
+pub data Measurement { position: Position, role: Role, value: F64 }
+
+fn Well.measurement(self) -> Measurement? {
+  if @is_left_out() { return none }
+  Measurement { position: @position, role: @role, value: try @reading() }
+}
+
+// This is all that the statistics are given, so they can't tell that any other well exists.
+pub fn Plate.measurements(self) -> List<Measurement> {
+  @wells.filter_map(well => well.measurement())
 }

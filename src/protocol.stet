@@ -2,10 +2,12 @@
 import ./layout { Layout }
 import ./plate { Reading }
 import ./position { Position }
+import ./quality { ControlCount, Criteria, Direction, ZPrimeLimit }
 import ./refusal { Refusal }
 
 pub type Command =
   | set_layout(Layout)
+  | set_criteria(Criteria)
   | begin_plate(name: Text)
   | record(first: Position, readings: List<Reading?>)  // for `first` and the wells to its right
   | exclude(List<Position>)
@@ -18,6 +20,7 @@ pub fn parse(line: [u8]) -> Command {
   match words {
     [] => :blank
     ["LAYOUT", ..] => :set_layout(layout.parse(words[1..]))
+    ["CRITERIA", ..] => :set_criteria(parse_criteria(words[1..]) else fail Refusal.bad_criteria)
     ["PLATE", name] => :begin_plate(parse_name(name))
     ["READ", first, _, ..] =>
       :record(parse_well(first), words[2..].map(word => parse_reading(word)))
@@ -25,6 +28,21 @@ pub fn parse(line: [u8]) -> Command {
     ["END"] => :end_plate
     else => fail Refusal.bad_command
   }
+}
+
+// Nothing has a default, since the client has to agree to the whole test.
+fn parse_criteria(words: [Str]) -> Criteria? {
+  if words.size != 3 { return none }
+  Criteria {
+    full_effect: try Direction.from_name(try setting(words, "full_effect")),
+    min_controls: try ControlCount.of(try setting(words, "min_controls")?.to_int()),
+    min_z_prime: try ZPrimeLimit.of(try setting(words, "min_z_prime")?.to_float()),
+  }
+}
+
+// Finds the word `key=value`, and returns its value.
+fn setting(words: [Str], key: Str) -> Text? {
+  words.filter_map(word => word.strip_prefix("{key}=").map(value => Text(value))).first()
 }
 
 // The name is sent back, so it mustn't hold anything that a client could take for a line's end.

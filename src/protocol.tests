@@ -4,6 +4,24 @@ test "a command has the right words" {
   expect parse([0xff]) fails :bad_command
 }
 
+test "criteria come in any order, and each is given once and in range" {
+  line = "CRITERIA min_z_prime=0.4 full_effect=lower min_controls=8"
+  expect parse(line)
+    == :set_criteria(Criteria { full_effect: :lower, min_controls: 8, min_z_prime: 0.4 })
+
+  (good, bad) = each(
+    ("0.4", "-0.1"),
+    ("0.4", "1.1"),
+    ("0.4", "nan"),
+    ("=8", "=1"),
+    ("=8", "=8 min_controls=9"),
+    ("lower", "down"),
+    (" min_controls=8", ""),
+    ("min_controls=8", "min_z_prime=0.5"),
+  )
+  expect parse(line.replace(good, bad)) fails :bad_criteria
+}
+
 test "a reading is a number that the statistics can take" {
   expect parse_reading("NA") is none
   expect parse_reading("-1.5e3") == -1500.0
@@ -21,6 +39,6 @@ test "a plate's name may be in any script, but can't break a line" {
 }
 
 test "any line is parsed or refused" (verb: u8, rest: List<u8>) {
-  verbs = ["", "LAYOUT ", "PLATE ", "READ ", "READ A1 ", "EXCLUDE "]
+  verbs = ["", "LAYOUT ", "CRITERIA ", "PLATE ", "READ ", "READ A1 ", "EXCLUDE "]
   _ = parse(concat([verbs[verb % verbs.size], rest])) catch _ { return }
 }

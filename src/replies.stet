@@ -8,6 +8,7 @@ pub fn text(reply: Reply) -> Text {
   match reply {
     :nothing => ""
     :layout_set(layout) => layout_line(layout)
+    :criteria_set => "OK\n"
     :report(report) => report_lines(report).join("")
   }
 }
@@ -19,12 +20,24 @@ fn layout_line(layout: Layout) -> Text {
 }
 
 fn report_lines(report: Report) -> List<Text> {
-  header = "PLATE {report.name} wells={report.wells.size}\n"
-  [header] + report.wells.map(well => well_line(well)) + ["END {report.name}\n"]
+  [header_line(report)] + report.wells.map(well => well_line(well)) + ["END {report.name}\n"]
 }
 
+fn header_line(report: Report) -> Text {
+  verdict = if report.verdict is :accepted {
+    "accepted reason=none"
+  } else {
+    "rejected reason={report.verdict.name}"
+  }
+
+  "PLATE {report.name} {verdict} z_prime={in_full(report.z_prime)} wells={report.wells.size}\n"
+}
+
+// Z′ isn't rounded, or a plate could be rejected beside a number that seems to pass.
+fn in_full(number: F64?) -> Text { number.map(value => "{value}") else "NA" }
+
 fn well_line(well: WellResult) -> Text {
-  reading = well.reading.map(value => "{value}") else "NA"
+  reading = in_full(well.reading)
   "WELL {well.position.name()} {well.role.name} {reading} {well.status.name}\n"
 }
 

@@ -3,12 +3,13 @@ import ./layout { Layout }
 import ./plate { Plate }
 import ./position { Column, Position }
 import ./protocol { Command }
+import ./quality { Criteria }
 import ./refusal { Refusal }
 import ./report { Report }
 
-pub type Session { layout: Layout? = none, plate: Plate? = none }
+pub type Session { layout: Layout? = none, criteria: Criteria? = none, plate: Plate? = none }
 
-pub type Reply = nothing | layout_set(Layout) | report(Report)
+pub type Reply = nothing | layout_set(Layout) | criteria_set | report(Report)
 
 pub fn Session.new() -> Session { Session {} }
 
@@ -20,9 +21,16 @@ pub fn Session.apply(edit self, command: Command) -> Reply {
       @layout = layout
       return :layout_set(layout)
     }
+    :set_criteria(criteria) => {
+      @check_between_plates()
+      @criteria = criteria
+      return :criteria_set
+    }
     :begin_plate(name) => {
       @check_between_plates()
-      @plate = Plate(name, @layout else fail Refusal.no_layout)
+      layout = @layout else fail Refusal.no_layout
+      criteria = @criteria else fail Refusal.no_criteria
+      @plate = Plate(name, layout, criteria)
     }
     :record(first, readings) => {
       edit plate = @plate else fail Refusal.no_plate

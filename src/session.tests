@@ -10,12 +10,14 @@ fn run(lines: Str) -> List<Report> {
   reports
 }
 
-const agreed = "LAYOUT NSF NSF\n"
+const criteria = "CRITERIA full_effect=higher min_controls=2 min_z_prime=0.5\n"
+const agreed: Text = "LAYOUT NSF NSF\n{criteria}"
 
 test "commands come in order" {
-  expect run("PLATE p") fails :no_layout
+  expect run("{criteria}PLATE p") fails :no_layout
+  expect run("LAYOUT NF NF\nPLATE p") fails :no_criteria
   expect run(agreed + each("READ A1 1", "EXCLUDE A1", "END", "PLATE p\nEND\nEND")) fails :no_plate
-  expect run(agreed + "PLATE p\n" + each("PLATE q", "LAYOUT NF NF")) fails :plate_open
+  expect run(agreed + "PLATE p\n" + each("PLATE q", "LAYOUT NF NF", criteria)) fails :plate_open
 }
 
 test "a well is read once" {
@@ -27,7 +29,7 @@ test "a well is read once" {
 test "readings stay on the plate, and don't run on into the next row" {
   line = each("READ C1 1", "READ A4 1", "READ A2 1 2 3", "EXCLUDE A1 A4", "READ a1 1")
   expect run("{agreed}PLATE p\n{line}") fails :no_such_well
-  expect run("LAYOUT {"NF".repeat(48)}\nPLATE p\nREAD A96 1 2") fails :no_such_well
+  expect run("{criteria}LAYOUT {"NF".repeat(48)}\nPLATE p\nREAD A96 1 2") fails :no_such_well
 }
 
 test "a plate keeps nothing of the one before" {
@@ -38,4 +40,10 @@ test "a plate keeps nothing of the one before" {
 test "a new layout applies to the plates after it" {
   reports = run("{agreed}PLATE p\nEND\nLAYOUT NF NF\nPLATE q\nEND")
   expect reports.map(finished => finished.wells.size) == [6, 4]
+}
+
+test "new criteria apply to the plates after them" {
+  readings = "PLATE p\nREAD A1 0 0 99\nREAD B1 1 0 100\nEND\n"
+  reports = run("{agreed}{readings}{criteria.replace("0.5", "0.99")}{readings}")
+  expect reports.map(finished => finished.verdict) == [:accepted, :poor_separation]
 }

@@ -1,0 +1,59 @@
+// The test that a plate's controls have to pass.
+import ./layout { fewest_controls }
+import ./stats
+
+// How the full-effect controls should read, beside the no-effect ones.
+pub type Direction = higher | lower
+
+pub type ControlCount = Int where it >= fewest_controls
+
+// Below 0 the two kinds of control overlap, and no plate is above 1.
+pub type ZPrimeLimit = F64 where 0.0 <= it <= 1.0
+
+pub data Criteria { full_effect: Direction, min_controls: ControlCount, min_z_prime: ZPrimeLimit }
+
+// The readings of a plate's usable controls.
+pub data Controls { no_effect: List<F64>, full_effect: List<F64> }
+
+pub type Verdict = accepted | too_few_controls | poor_separation | reversed_controls
+
+// How far the full-effect controls read above the no-effect ones, on average.
+fn Controls.window(self) -> F64 {
+  require @no_effect.size >= 1, @full_effect.size >= 1
+
+  stats.mean(@full_effect) - stats.mean(@no_effect)
+}
+
+// The Z′ factor of Zhang, Chung and Oldenburg (1999): the share of the window that's left clear by
+// three standard deviations on each side. It's none if there's no window, or no spread to measure.
+pub fn Controls.z_prime(self) -> F64? {
+  if @no_effect.size < fewest_controls or @full_effect.size < fewest_controls { return none }
+  window = @window().abs()
+  if window == 0.0 { return none }
+  spread = stats.standard_deviation(@no_effect) + stats.standard_deviation(@full_effect)
+  1.0 - 3.0 * spread / window
+}
+
+// **The agreed test.**
+pub spec fn passes(controls: Controls, criteria: Criteria) -> Bool {
+  controls.no_effect.size >= criteria.min_controls
+    and controls.full_effect.size >= criteria.min_controls
+    and controls.z_prime() is some(z_prime)
+    and z_prime >= criteria.min_z_prime
+    and (controls.window() > 0.0) == (criteria.full_effect is :higher)
+}
+
+pub fn judge(controls: Controls, criteria: Criteria) -> Verdict {
+  claim (result is :accepted) == passes(controls, criteria)
+
+  if min(controls.no_effect.size, controls.full_effect.size) < criteria.min_controls {
+    return :too_few_controls
+  }
+
+  separates = controls.z_prime() is some(z_prime) and z_prime >= criteria.min_z_prime
+  if not separates { return :poor_separation }
+
+  // Z′ has no sign, so it's as good for a plate that was loaded backwards.
+  direction: Direction = if controls.window() > 0.0 { :higher } else { :lower }
+  if direction == criteria.full_effect { :accepted } else { :reversed_controls }
+}

@@ -1,0 +1,16 @@
+import math
+
+pub fn mean(values: [F64]) -> F64 {
+  require values.size >= 1
+
+  math.sum(values) / F64(values.size)
+}
+
+// The sample standard deviation, which divides by one less than the number of values.
+pub fn standard_deviation(values: [F64]) -> F64 {
+  require values.size >= 2
+
+  center = mean(values)
+  squares = math.sum_of(values, value => (value - center) * (value - center))
+  (squares / F64(values.size - 1)).sqrt()
+}
