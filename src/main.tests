@@ -10,7 +10,7 @@ fn send(connection: Str, text: Str) -> Text {
   write_bytes(connection, text, 1s).bytes().utf8_lossy()
 }
 
-const criteria = "CRITERIA full_effect=higher min_controls=2 min_z_prime=0.5\n"
+const criteria = "CRITERIA full_effect=higher min_controls=2 min_z_prime=0.5 min_score=50\n"
 
 test "a layout is acknowledged with its counts" with scenarios {
   with_server(() => {
@@ -24,15 +24,15 @@ test "every well is reported once, in the layout's order, however its reading ca
     _ = send("a", "LAYOUT NSSF NSXF\n{criteria}")
     expect send("a", "PLATE p1\nREAD B03 7 200\nEXCLUDE A2\nREAD A1 1e1 55.5 NA -2") == ""
     expect send("a", "00\nREAD B2 0\nEND\n").lines() == [
-      "PLATE p1 rejected reason=too_few_controls z_prime=NA wells=8",
-      "WELL A1 no_effect 10 control",
-      "WELL A2 sample 55.5 excluded",
-      "WELL A3 sample NA missing",
-      "WELL A4 full_effect -200 control",
-      "WELL B1 no_effect NA missing",
-      "WELL B2 sample 0 measured",
-      "WELL B3 unused 7 excluded",
-      "WELL B4 full_effect 200 control",
+      "PLATE p1 rejected reason=too_few_controls z_prime=NA wells=8 promising=0",
+      "WELL A1 no_effect 10 0.00 control",
+      "WELL A2 sample 55.5 NA excluded",
+      "WELL A3 sample NA NA missing",
+      "WELL A4 full_effect -200 2100.00 control",
+      "WELL B1 no_effect NA NA missing",
+      "WELL B2 sample 0 100.00 unreliable",
+      "WELL B3 unused 7 NA excluded",
+      "WELL B4 full_effect 200 -1900.00 control",
       "END p1",
     ]
   })
@@ -43,11 +43,27 @@ test "each plate gets a verdict on its own usable controls" with scenarios {
     expect send("a", criteria) == "OK\n"
     _ = send("a", "LAYOUT NNNNFFF\n")
     expect send("a", "PLATE p\nREAD A1 5 10 15 900 125 130 135\nEXCLUDE A4\nEND\n").lines()[0]
-      == "PLATE p accepted reason=none z_prime=0.75 wells=7"
+      == "PLATE p accepted reason=none z_prime=0.75 wells=7 promising=0"
     expect send("a", "PLATE q\nREAD A1 5 10 15 NA 45 50 55\nEND\n").lines()[0]
-      == "PLATE q rejected reason=poor_separation z_prime=0.25 wells=7"
+      == "PLATE q rejected reason=poor_separation z_prime=0.25 wells=7 promising=0"
     expect send("a", "PLATE r\nREAD A1 125 130 135 NA 5 10 15\nEND\n").lines()[0]
-      == "PLATE r rejected reason=reversed_controls z_prime=0.75 wells=7"
+      == "PLATE r rejected reason=reversed_controls z_prime=0.75 wells=7 promising=0"
+  })
+}
+
+test "an accepted plate names its promising wells" with scenarios {
+  with_server(() => {
+    _ = send("a", "LAYOUT NSF NSF\n{criteria}")
+    expect send("a", "PLATE p\nREAD A1 20 170 220\nREAD B1 20 19.999 220\nEND\n").lines() == [
+      "PLATE p accepted reason=none z_prime=1 wells=6 promising=1",
+      "WELL A1 no_effect 20 0.00 control",
+      "WELL A2 sample 170 75.00 promising",
+      "WELL A3 full_effect 220 100.00 control",
+      "WELL B1 no_effect 20 0.00 control",
+      "WELL B2 sample 19.999 0.00 inactive",
+      "WELL B3 full_effect 220 100.00 control",
+      "END p",
+    ]
   })
 }
 

@@ -32,11 +32,12 @@ pub fn parse(line: [u8]) -> Command {
 
 // Nothing has a default, since the client has to agree to the whole test.
 fn parse_criteria(words: [Str]) -> Criteria? {
-  if words.size != 3 { return none }
+  if words.size != 4 { return none }
   Criteria {
     full_effect: try Direction.from_name(try setting(words, "full_effect")),
     min_controls: try ControlCount.of(try setting(words, "min_controls")?.to_int()),
     min_z_prime: try ZPrimeLimit.of(try setting(words, "min_z_prime")?.to_float()),
+    min_score: try setting(words, "min_score")?.to_float(),
   }
 }
 

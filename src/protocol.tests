@@ -5,9 +5,13 @@ test "a command has the right words" {
 }
 
 test "criteria come in any order, and each is given once and in range" {
-  line = "CRITERIA min_z_prime=0.4 full_effect=lower min_controls=8"
-  expect parse(line)
-    == :set_criteria(Criteria { full_effect: :lower, min_controls: 8, min_z_prime: 0.4 })
+  line = "CRITERIA min_z_prime=0.4 full_effect=lower min_controls=8 min_score=37.5"
+  expect parse(line) == :set_criteria(Criteria {
+    full_effect: :lower,
+    min_controls: 8,
+    min_z_prime: 0.4,
+    min_score: 37.5,
+  })
 
   (good, bad) = each(
     ("0.4", "-0.1"),
@@ -15,6 +19,7 @@ test "criteria come in any order, and each is given once and in range" {
     ("0.4", "nan"),
     ("=8", "=1"),
     ("=8", "=8 min_controls=9"),
+    ("37.5", "inf"),
     ("lower", "down"),
     (" min_controls=8", ""),
     ("min_controls=8", "min_z_prime=0.5"),

@@ -10,7 +10,12 @@ pub type ControlCount = Int where it >= fewest_controls
 // Below 0 the two kinds of control overlap, and no plate is above 1.
 pub type ZPrimeLimit = F64 where 0.0 <= it <= 1.0
 
-pub data Criteria { full_effect: Direction, min_controls: ControlCount, min_z_prime: ZPrimeLimit }
+pub data Criteria {
+  full_effect: Direction,
+  min_controls: ControlCount,  // of each kind
+  min_z_prime: ZPrimeLimit,
+  min_score: F64,  // for a sample to be promising
+}
 
 // The readings of a plate's usable controls.
 pub data Controls { no_effect: List<F64>, full_effect: List<F64> }

@@ -1,4 +1,4 @@
-const usual = Criteria { full_effect: :higher, min_controls: 3, min_z_prime: 0.5 }
+const usual = Criteria { full_effect: :higher, min_controls: 3, min_z_prime: 0.5, min_score: 50.0 }
 
 // Each kind has a standard deviation of 5.
 fn controls_at(no_effect: F64, full_effect: F64) -> Controls {
@@ -35,7 +35,13 @@ test "controls that separate the wrong way are rejected" {
 
 test "a reader that's stuck on one value never passes, however its sums round" {
   value = each(0.0, 0.1, 0.7, 1e-30, 1e30, 65535.0)
-  criteria = Criteria { full_effect: each(Direction.all), min_controls: 2, min_z_prime: 0.0 }
+  criteria = Criteria {
+    ..usual,
+    full_effect: each(Direction.all),
+    min_controls: 2,
+    min_z_prime: 0.0,
+  }
+
   for no_effect in 2..30 {
     for full_effect in 2..30 {
       controls = Controls {

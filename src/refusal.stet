@@ -4,7 +4,7 @@ pub table Refusal  | advice: Str {
   bad_role         | "a layout's wells are S, N, F or X"
   bad_shape        | "a layout has 1 to 64 rows, all with the same 1 to 96 wells"
   too_few_controls | "a layout needs at least two N wells and two F wells"
-  bad_criteria     | "give full_effect=higher or lower, min_controls=2 or more, min_z_prime=0 to 1"
+  bad_criteria     | "give full_effect=higher|lower min_controls=2.. min_z_prime=0..1 min_score=N"
   bad_name         | "a plate's name can't hold control characters"
   bad_reading      | "a reading is NA, 0, or a number from 1e-30 to 1e30 of either sign"
   no_such_well     | "that well isn't in the layout"

@@ -2,6 +2,7 @@
 import ./layout { Layout, Role }
 import ./refusal { Refusal }
 import ./report { Report, WellResult }
+import ./scoring { score_places }
 import ./session { Reply }
 
 pub fn text(reply: Reply) -> Text {
@@ -30,7 +31,9 @@ fn header_line(report: Report) -> Text {
     "rejected reason={report.verdict.name}"
   }
 
-  "PLATE {report.name} {verdict} z_prime={in_full(report.z_prime)} wells={report.wells.size}\n"
+  promising = report.wells.count(well => well.status is :promising)
+  counts = "wells={report.wells.size} promising={promising}"
+  "PLATE {report.name} {verdict} z_prime={in_full(report.z_prime)} {counts}\n"
 }
 
 // Z′ isn't rounded, or a plate could be rejected beside a number that seems to pass.
@@ -38,7 +41,8 @@ fn in_full(number: F64?) -> Text { number.map(value => "{value}") else "NA" }
 
 fn well_line(well: WellResult) -> Text {
   reading = in_full(well.reading)
-  "WELL {well.position.name()} {well.role.name} {reading} {well.status.name}\n"
+  score = well.score.map(value => value.to_fixed(score_places)) else "NA"
+  "WELL {well.position.name()} {well.role.name} {reading} {score} {well.status.name}\n"
 }
 
 pub fn refusal_line(refusal: Refusal, line_number: Int) -> Text {

@@ -1,42 +1,80 @@
 // What the client is told about a complete plate.
 import ./layout { Role }
-import ./plate { Measurement, Plate, Reading, Well }
+import ./plate { Plate, Reading, Well }
 import ./position { Position }
-import ./quality { Controls, Verdict }
+import ./quality { Criteria, Verdict }
+import ./scoring { Analysis }
 
-pub type Status = measured | control | missing | excluded
+// A usable sample is promising or inactive if its plate is accepted, and otherwise unreliable.
+pub type Status = promising | inactive | unreliable | control | missing | excluded
 
-pub data WellResult { position: Position, role: Role, reading: Reading?, status: Status }
+pub data WellResult {
+  position: Position,
+  role: Role,
+  reading: Reading?,
+  score: F64?,
+  status: Status,
+}
+
 pub data Report { name: Text, verdict: Verdict, z_prime: F64?, wells: List<WellResult> }
 
+pub spec fn passes_test(plate: Plate) -> Bool {
+  quality.passes(scoring.controls_in(plate.measurements()), plate.criteria)
+}
+
 pub fn assess(plate: Plate) -> Report {
-  controls = controls_in(plate.measurements())
+  // **A plate whose controls fail the agreed test never yields a promising result.**
+  claim (result.verdict is :accepted) == passes_test(plate)
+  claim if not passes_test(plate) {
+    every well in result.wells { well.status is not :promising }
+  }
+
+  // **Every well is reported exactly once, under its original position,** with its own reading.
+  claim result.wells.size == plate.layout.rows * plate.layout.columns
+  claim every index, well in result.wells {
+    well.position.row * plate.layout.columns + well.position.column == index
+      and well.position.column < plate.layout.columns
+      and well.role == plate.layout.roles[index]
+      and identical(well.reading, plate.wells[index].reading())
+  }
+
+  // **On a plate that passes, just the usable samples that reach the minimum are promising.**
+  claim if passes_test(plate) {
+    every index, well in result.wells {
+      (well.status is :promising)
+        == (well.role is :sample
+          and not plate.wells[index].is_excluded
+          and plate.wells[index].entry is :reads(_)
+          and well.score is some(score)
+          and score >= plate.criteria.min_score)
+    }
+  }
+
+  analysis = scoring.analyze(plate.measurements(), plate.criteria)
   Report {
     name: plate.name,
-    verdict: quality.judge(controls, plate.criteria),
-    z_prime: controls.z_prime(),
-    wells: plate.wells.map(well => well_result(well)),
+    verdict: analysis.verdict,
+    z_prime: analysis.z_prime,
+    wells: plate.wells.map(well => well_result(well, analysis, plate.criteria)),
   }
 }
 
-fn controls_in(measurements: [Measurement]) -> Controls {
-  Controls {
-    no_effect: measurements.filter(each => each.role is :no_effect).map(each => each.value),
-    full_effect: measurements.filter(each => each.role is :full_effect).map(each => each.value),
-  }
-}
-
-fn well_result(well: Well) -> WellResult {
+fn well_result(well: Well, analysis: Analysis, criteria: Criteria) -> WellResult {
   WellResult {
     position: well.position,
     role: well.role,
     reading: well.reading(),
-    status: status(well),
+    score: analysis.scores.get(well.position),
+    status: status(well, analysis, criteria),
   }
 }
 
-fn status(well: Well) -> Status {
+fn status(well: Well, analysis: Analysis, criteria: Criteria) -> Status {
   if well.is_left_out() { return :excluded }
   if well.reading() is none { return :missing }
-  if well.role is :sample { :measured } else { :control }
+  if well.role is not :sample { return :control }
+  if analysis.verdict is not :accepted { return :unreliable }
+
+  score = analysis.scores.get(well.position) else panic("an accepted plate has a scale")
+  if score >= criteria.min_score { :promising } else { :inactive }
 }

@@ -10,7 +10,7 @@ fn run(lines: Str) -> List<Report> {
   reports
 }
 
-const criteria = "CRITERIA full_effect=higher min_controls=2 min_z_prime=0.5\n"
+const criteria = "CRITERIA full_effect=higher min_controls=2 min_z_prime=0.5 min_score=50\n"
 const agreed: Text = "LAYOUT NSF NSF\n{criteria}"
 
 test "commands come in order" {

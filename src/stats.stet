@@ -14,3 +14,11 @@ pub fn standard_deviation(values: [F64]) -> F64 {
   squares = math.sum_of(values, value => (value - center) * (value - center))
   (squares / F64(values.size - 1)).sqrt()
 }
+
+// Of an even number of values, this is halfway between the middle two.
+pub fn median(values: [F64]) -> F64 {
+  require values.size >= 1
+
+  ordered = values.sorted()
+  (ordered[(values.size - 1) / 2] + ordered[values.size / 2]) / 2.0
+}

@@ -1,0 +1,62 @@
+import ./layout
+
+const usual = Criteria { full_effect: :higher, min_controls: 2, min_z_prime: 0.5, min_score: 50.0 }
+
+// Assesses a plate with one word of roles and one line of readings for each row.
+fn assess_grid(roles: Str, readings: Str, criteria: Criteria = usual) -> Report {
+  var plate = Plate("p", layout.parse(roles.words().list()), criteria)
+  for row, line in readings.lines() {
+    for column, word in line.words().list() {
+      plate.record(Position { row, column }, word.to_float().map(value => Reading(value)))
+    }
+  }
+
+  assess(plate)
+}
+
+fn Report.scores(self) -> Text {
+  @wells.map(well => well.score.map(score => "{score}") else "NA").join(" ")
+}
+
+fn Report.named(self, wanted: Status) -> Text {
+  @wells.filter(well => well.status == wanted).map(well => well.position.name()).join(" ")
+}
+
+test "a score is the percent of the way from no effect to full effect" {
+  report = assess_grid("NNSSFF", "198 202 150 700 599 601")
+  expect report.scores() == "-0.5 0.5 -12.5 125 99.75 100.25"
+  expect report.named(:promising) == "A4"
+  expect report.named(:inactive) == "A3"
+}
+
+test "that holds when the effect lowers the signal" {
+  report =
+    assess_grid("NNSSFF", "600 600 300 650 200 200", Criteria { ..usual, full_effect: :lower })
+  expect report.scores() == "0 0 75 -12.5 100 100"
+  expect report.named(:promising) == "A3"
+}
+
+test "the minimum applies to the score as it's reported" {
+  report = assess_grid("NNSSFF", "0 0 49.996 49.994 100 100")
+  expect report.scores() == "0 0 50 49.99 100 100"
+  expect report.named(:promising) == "A3"
+}
+
+test "a rejected plate has scores, but nothing promising" {
+  report = assess_grid("NNSFF", each("-40 40 99 100 100", "100 100 1 0 0", "0 NA 99 100 100"))
+  expect report.verdict is not :accepted
+  expect report.wells[2].score == 99.0
+  expect report.named(:unreliable) == "A3"
+}
+
+test "controls that give no scale give no scores" {
+  report = assess_grid("NNSFF", each("5 5 9 5 5", "NA NA 9 5 5", "5 5 9", ""))
+  expect report.scores() == "NA NA NA NA NA"
+}
+
+test "the widest reading on the narrowest scale still has a score" {
+  report =
+    assess_grid("NNSSFF", "1e-30 1e-30 1e30 -1e30 1.0000000000000003e-30 1.0000000000000003e-30")
+  expect report.wells.all(well => well.score is some(score) and score.abs() < 1e80)
+  expect report.named(:promising) == "A3"
+}
