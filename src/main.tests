@@ -25,14 +25,14 @@ test "every well is reported once, in the layout's order, however its reading ca
     expect send("a", "PLATE p1\nREAD B03 7 200\nEXCLUDE A2\nREAD A1 1e1 55.5 NA -2") == ""
     expect send("a", "00\nREAD B2 0\nEND\n").lines() == [
       "PLATE p1 rejected reason=too_few_controls z_prime=NA wells=8 promising=0",
-      "WELL A1 no_effect 10 0.00 control",
-      "WELL A2 sample 55.5 NA excluded",
-      "WELL A3 sample NA NA missing",
-      "WELL A4 full_effect -200 2100.00 control",
-      "WELL B1 no_effect NA NA missing",
-      "WELL B2 sample 0 100.00 unreliable",
-      "WELL B3 unused 7 NA excluded",
-      "WELL B4 full_effect 200 -1900.00 control",
+      "WELL A1 no_effect 10 0.00 uncorrected control",
+      "WELL A2 sample 55.5 NA NA excluded",
+      "WELL A3 sample NA NA NA missing",
+      "WELL A4 full_effect -200 2100.00 uncorrected control",
+      "WELL B1 no_effect NA NA NA missing",
+      "WELL B2 sample 0 100.00 uncorrected unreliable",
+      "WELL B3 unused 7 NA NA excluded",
+      "WELL B4 full_effect 200 -1900.00 uncorrected control",
       "END p1",
     ]
   })
@@ -56,12 +56,12 @@ test "an accepted plate names its promising wells" with scenarios {
     _ = send("a", "LAYOUT NSF NSF\n{criteria}")
     expect send("a", "PLATE p\nREAD A1 20 170 220\nREAD B1 20 19.999 220\nEND\n").lines() == [
       "PLATE p accepted reason=none z_prime=1 wells=6 promising=1",
-      "WELL A1 no_effect 20 0.00 control",
-      "WELL A2 sample 170 75.00 promising",
-      "WELL A3 full_effect 220 100.00 control",
-      "WELL B1 no_effect 20 0.00 control",
-      "WELL B2 sample 19.999 0.00 inactive",
-      "WELL B3 full_effect 220 100.00 control",
+      "WELL A1 no_effect 20 0.00 uncorrected control",
+      "WELL A2 sample 170 75.00 uncorrected promising",
+      "WELL A3 full_effect 220 100.00 uncorrected control",
+      "WELL B1 no_effect 20 0.00 uncorrected control",
+      "WELL B2 sample 19.999 0.00 uncorrected inactive",
+      "WELL B3 full_effect 220 100.00 uncorrected control",
       "END p",
     ]
   })

@@ -41,7 +41,8 @@ fn in_full(number: F64?) -> Text { number.map(value => "{value}") else "NA" }
 
 fn well_line(well: WellResult) -> Text {
   reading = in_full(well.reading)
-  score = well.score.map(value => value.to_fixed(score_places)) else "NA"
+  score = well.score.map(value => "{value.percent.to_fixed(score_places)} {value.correction.name}")
+    else "NA NA"
   "WELL {well.position.name()} {well.role.name} {reading} {score} {well.status.name}\n"
 }
 

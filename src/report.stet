@@ -3,7 +3,7 @@ import ./layout { Role }
 import ./plate { Plate, Reading, Well }
 import ./position { Position }
 import ./quality { Criteria, Verdict }
-import ./scoring { Analysis }
+import ./scoring { Analysis, Score }
 
 // A usable sample is promising or inactive if its plate is accepted, and otherwise unreliable.
 pub type Status = promising | inactive | unreliable | control | missing | excluded
@@ -12,7 +12,7 @@ pub data WellResult {
   position: Position,
   role: Role,
   reading: Reading?,
-  score: F64?,
+  score: Score?,
   status: Status,
 }
 
@@ -46,7 +46,7 @@ pub fn assess(plate: Plate) -> Report {
           and not plate.wells[index].is_excluded
           and plate.wells[index].entry is :reads(_)
           and well.score is some(score)
-          and score >= plate.criteria.min_score)
+          and score.percent >= plate.criteria.min_score)
     }
   }
 
@@ -76,5 +76,5 @@ fn status(well: Well, analysis: Analysis, criteria: Criteria) -> Status {
   if analysis.verdict is not :accepted { return :unreliable }
 
   score = analysis.scores.get(well.position) else panic("an accepted plate has a scale")
-  if score >= criteria.min_score { :promising } else { :inactive }
+  if score.percent >= criteria.min_score { :promising } else { :inactive }
 }

@@ -15,7 +15,7 @@ fn assess_grid(roles: Str, readings: Str, criteria: Criteria = usual) -> Report 
 }
 
 fn Report.scores(self) -> Text {
-  @wells.map(well => well.score.map(score => "{score}") else "NA").join(" ")
+  @wells.map(well => well.score.map(score => "{score.percent}") else "NA").join(" ")
 }
 
 fn Report.named(self, wanted: Status) -> Text {
@@ -45,7 +45,7 @@ test "the minimum applies to the score as it's reported" {
 test "a rejected plate has scores, but nothing promising" {
   report = assess_grid("NNSFF", each("-40 40 99 100 100", "100 100 1 0 0", "0 NA 99 100 100"))
   expect report.verdict is not :accepted
-  expect report.wells[2].score == 99.0
+  expect report.wells[2].score?.percent == 99.0
   expect report.named(:unreliable) == "A3"
 }
 
@@ -57,6 +57,19 @@ test "controls that give no scale give no scores" {
 test "the widest reading on the narrowest scale still has a score" {
   report =
     assess_grid("NNSSFF", "1e-30 1e-30 1e30 -1e30 1.0000000000000003e-30 1.0000000000000003e-30")
-  expect report.wells.all(well => well.score is some(score) and score.abs() < 1e80)
+  expect report.wells.all(well => well.score is some(score) and score.percent.abs() < 1e80)
   expect report.named(:promising) == "A3"
+}
+
+test "bias neither makes a promising well nor hides one" {
+  // Row A reads 60 too high and column 3 reads 40 too low. Only C3 is active, at 70.
+  readings = """
+    0 60 20 60 60 100
+    0 0 -40 0 0 100
+    0 0 30 0 0 100
+    0 0 -40 0 0 100
+    """
+  report = assess_grid("NSSSSF ".repeat(4), readings)
+  expect report.named(:promising) == "C3"
+  expect report.scores() == "0 0 0 0 0 100 0 0 0 0 0 100 0 0 70 0 0 100 0 0 0 0 0 100"
 }

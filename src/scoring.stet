@@ -1,4 +1,5 @@
 // Works out a plate's verdict and scores from its usable wells alone.
+import ./bias { Bias, Correction, Sample }
 import ./plate { Measurement }
 import ./position { Position }
 import ./quality { Controls, Criteria, Verdict }
@@ -8,7 +9,8 @@ import ./stats
 // reported ones finds the same promising wells.
 pub const score_places = 2
 
-pub data Analysis { verdict: Verdict, z_prime: F64?, scores: Map<Position, F64> }
+pub data Score { percent: F64, correction: Correction }
+pub data Analysis { verdict: Verdict, z_prime: F64?, scores: Map<Position, Score> }
 
 // The readings that score 0 and 100.
 data Scale { no_effect: F64, full_effect: F64 }
@@ -18,7 +20,7 @@ pub fn analyze(measurements: [Measurement], criteria: Criteria) -> Analysis {
   Analysis {
     verdict: quality.judge(controls, criteria),
     z_prime: controls.z_prime(),
-    scores: if scale_of(controls) is some(scale) { score(measurements, scale) } else { Map() },
+    scores: if scale_of(controls) is some(scale) { score_all(measurements, scale) } else { Map() },
   }
 }
 
@@ -42,9 +44,23 @@ fn Scale.percent_effect(self, reading: F64) -> F64 {
   100.0 * (reading - @no_effect) / (@full_effect - @no_effect)
 }
 
-fn score(measurements: [Measurement], scale: Scale) -> Map<Position, F64> {
-  Map.of(
-    measurements,
-    each => (each.position, scale.percent_effect(each.value).round_to(score_places)),
-  )
+fn score_all(measurements: [Measurement], scale: Scale) -> Map<Position, Score> {
+  // Controls tend to fill whole columns, so the polish would take their effect for bias.
+  samples = measurements.filter(each => each.role is :sample).map(each => scale.sample(each))
+  plate_bias = bias.estimate(samples)
+  Map.of(measurements, each => (each.position, score(each, scale, plate_bias)))
+}
+
+fn score(measurement: Measurement, scale: Scale, plate_bias: Bias) -> Score {
+  (percent, correction) = if measurement.role is :sample {
+    plate_bias.remove_from(scale.sample(measurement))
+  } else {
+    (scale.percent_effect(measurement.value), Correction.uncorrected)
+  }
+
+  Score { percent: percent.round_to(score_places), correction }
+}
+
+fn Scale.sample(self, measurement: Measurement) -> Sample {
+  Sample { position: measurement.position, score: @percent_effect(measurement.value) }
 }

@@ -1,0 +1,80 @@
+// Finds the bias of each row and column by Tukey's median polish.
+import ./position { Position }
+import ./stats
+
+// With fewer samples than this, a median can't tell one active compound from a biased line. It
+// would erase that compound's effect, or hand half of it to its neighbor.
+const fewest_samples = 3
+
+// The polish ends when no median is as much as a hundredth of a score's last digit. Medians of an
+// even number of values may only ever approach 0, so the rounds are limited too.
+const settled_below = 0.0001
+const max_rounds = 100
+
+pub data Sample { position: Position, score: F64 }
+
+// How far each row and column scores above a typical one. Those with too few samples aren't listed.
+pub data Bias { rows: Map<Int, F64>, columns: Map<Int, F64> }
+
+// Which of a well's biases were found and removed.
+pub type Correction = both | row_only | column_only | uncorrected
+
+// A row or a column, with its samples' indexes and the total that has been subtracted from each.
+data Line { number: Int, members: List<Int>, effect: F64 = 0.0 }
+
+pub fn estimate(samples: [Sample]) -> Bias {
+  if samples.is_empty() { return Bias { rows: Map(), columns: Map() } }
+
+  // Taking out the plate's level first puts the samples of a short line among all the others.
+  level = stats.median(samples.map(sample => sample.score))
+  var residuals = samples.map(sample => sample.score - level)
+  var rows = long_lines(samples.map(sample => Int(sample.position.row)))
+  var columns = long_lines(samples.map(sample => Int(sample.position.column)))
+  for _ in 0..max_rounds {
+    row_change = subtract_medians(edit rows, edit residuals)
+    column_change = subtract_medians(edit columns, edit residuals)
+    if max(row_change, column_change) < settled_below { break }
+  }
+
+  Bias { rows: centered_effects(rows), columns: centered_effects(columns) }
+}
+
+// Takes the number of each sample's line, and returns the lines that have enough samples.
+fn long_lines(numbers: [Int]) -> List<Line> {
+  var lines = Map<Int, Line>()
+  for index, number in numbers {
+    lines.get_or_insert(number, Line { number, members: [] }).members.push(index)
+  }
+
+  lines.values().filter(line => line.members.size >= fewest_samples)
+}
+
+// Returns the size of the largest median.
+fn subtract_medians(edit lines: [Line], edit residuals: [F64]) -> F64 {
+  var largest = 0.0
+  for edit line in lines {
+    median = stats.median(line.members.map(index => residuals[index]))
+    for index in line.members { residuals[index] -= median }
+    line.effect += median
+    largest = max(largest, median.abs())
+  }
+
+  largest
+}
+
+// An effect that all lines share isn't bias. It's the samples' level against the controls.
+fn centered_effects(lines: [Line]) -> Map<Int, F64> {
+  if lines.is_empty() { return Map() }
+  typical = stats.median(lines.map(line => line.effect))
+  Map.of(lines, line => (line.number, line.effect - typical))
+}
+
+// Returns a sample's score without the bias of its row and column, and which of those were known.
+pub fn Bias.remove_from(self, sample: Sample) -> (F64, Correction) {
+  match (@rows.get(sample.position.row), @columns.get(sample.position.column)) {
+    (some(row), some(column)) => (sample.score - row - column, :both)
+    (some(row), none) => (sample.score - row, :row_only)
+    (none, some(column)) => (sample.score - column, :column_only)
+    (none, none) => (sample.score, :uncorrected)
+  }
+}
