@@ -61,7 +61,7 @@ pub fn Well.is_left_out(self) -> Bool { @is_excluded or @role is :unused }
 // A usable well, which was read and isn't left out.
 pub data Measurement { position: Position, role: Role, value: F64 }
 
-fn Well.measurement(self) -> Measurement? {
+pub fn Well.measurement(self) -> Measurement? {
   if @is_left_out() { return none }
   Measurement { position: @position, role: @role, value: try @reading() }
 }

@@ -78,3 +78,41 @@ fn status(well: Well, analysis: Analysis, criteria: Criteria) -> Status {
   score = analysis.scores.get(well.position) else panic("an accepted plate has a scale")
   if score.percent >= criteria.min_score { :promising } else { :inactive }
 }
+
+spec fn is_usable(well: Well) -> Bool {
+  well.entry is :reads(_) and not well.is_excluded and well.role is not :unused
+}
+
+// **Missing or excluded wells never influence another well's score.** Two plates that have the same
+// usable wells get the same results, whatever their other wells read, whatever those are for, and
+// however many of them there are.
+pub proof fn only_usable_wells_count(a: Plate, b: Plate) {
+  require identical(a.criteria, b.criteria)
+  require identical(
+    a.wells.filter(well => is_usable(well)),
+    b.wells.filter(well => is_usable(well)),
+  )
+
+  claim if assess(a) returns first and assess(b) returns second {
+    first.verdict == second.verdict
+      and identical(first.z_prime, second.z_prime)
+      and every i in 0..a.wells.size {
+        every j in 0..b.wells.size {
+          if identical(a.wells[i], b.wells[j]) { identical(first.wells[i], second.wells[j]) }
+        }
+      }
+  }
+
+  measures_usable_wells(a.wells)
+  measures_usable_wells(b.wells)
+  prove identical(a.measurements(), b.measurements())
+}
+
+proof fn measures_usable_wells(wells: [Well]) {
+  claim identical(
+    wells.filter_map(well => well.measurement()),
+    wells.filter(well => is_usable(well)).filter_map(well => well.measurement()),
+  )
+
+  if wells.size > 0 { measures_usable_wells(wells[..wells.size - 1]) }
+}
