@@ -26,9 +26,13 @@ pub type Plate {
       and well.role == @layout.roles[index]
   }
 
+pub spec fn Plate.has_same_terms(self, other: Plate) -> Bool {
+  @name == other.name and @layout == other.layout and identical(@criteria, other.criteria)
+}
+
 pub fn Plate.new(name: Str, layout: Layout, criteria: Criteria) -> Plate {
   // Nothing is carried over from another plate.
-  claim result.layout == layout and identical(result.criteria, criteria)
+  claim result.name == name and result.layout == layout and identical(result.criteria, criteria)
   claim every well in result.wells { well.entry is :unsent and not well.is_excluded }
 
   wells = List.filled_by(layout.roles.size, index => Well {
@@ -41,6 +45,20 @@ pub fn Plate.new(name: Str, layout: Layout, criteria: Criteria) -> Plate {
 
 // A well is read once. If two readings disagree, only the client can say which is right.
 pub fn Plate.record(edit self, position: Position, reading: Reading?) {
+  // **A reading is never dropped or replaced.** It goes to its own well, or else it's refused.
+  claim succeeds == (@layout.index_of(position) is some(at) and old @wells[at].entry is :unsent)
+  claim every at, well in @wells {
+    if succeeds and well.position == position {
+      identical(well.reading(), reading)
+        and well.entry is not :unsent
+        and well.is_excluded == old @wells[at].is_excluded
+    } else {
+      identical(well, old @wells[at])
+    }
+  }
+
+  claim @has_same_terms(old self)
+
   index = @layout.index_of(position) else fail Refusal.no_such_well
   if @wells[index].entry is not :unsent { fail Refusal.already_read }
   @wells[index].entry = if reading is some(value) { :reads(value) } else { :no_reading }
@@ -48,6 +66,14 @@ pub fn Plate.record(edit self, position: Position, reading: Reading?) {
 
 // A well may be excluded before or after it's read.
 pub fn Plate.exclude(edit self, position: Position) {
+  claim succeeds == (@layout.index_of(position) is not none)
+  claim every at, well in @wells {
+    well.is_excluded == (old @wells[at].is_excluded or well.position == position)
+      and identical(well.entry, old @wells[at].entry)
+  }
+
+  claim @has_same_terms(old self)
+
   index = @layout.index_of(position) else fail Refusal.no_such_well
   @wells[index].is_excluded = true
 }

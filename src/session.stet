@@ -8,12 +8,27 @@ import ./refusal { Refusal }
 import ./report { Report }
 
 pub type Session { layout: Layout? = none, criteria: Criteria? = none, plate: Plate? = none }
+  // **A plate is judged by the layout and the test that were agreed when it began.**
+  claim if @plate is some(open) {
+    @layout == open.layout and @criteria is some(agreed) and identical(agreed, open.criteria)
+  }
 
 pub type Reply = nothing | layout_set(Layout) | criteria_set | report(Report)
 
 pub fn Session.new() -> Session { Session {} }
 
 pub fn Session.apply(edit self, command: Command) -> Reply {
+  // An open plate stays open, on the same terms, until END.
+  claim if old @plate is some(before) and command is not :end_plate {
+    @plate is some(after) and after.has_same_terms(before)
+  }
+
+  // END reports it and closes it, and nothing else gives a report.
+  claim (succeeds and result is :report(_)) == (command is :end_plate and old @plate is not none)
+  claim if succeeds and result is :report(sent) {
+    @plate is none and old @plate is some(ended) and identical(sent, report.assess(ended))
+  }
+
   match command {
     :blank => {}
     :set_layout(layout) => {
