@@ -1,5 +1,6 @@
 // These tests run the real main on a simulated network and clock.
-import server/scenarios { checkpoint, send_sigterm, write_bytes }
+import tasks
+import server/scenarios { checkpoint, close, send_sigterm, wait, write_bytes }
 
 fn with_server(scenario: fn()) {
   scenarios.run(main, settings: ["--listen", "127.0.0.1:8090"], scenario)
@@ -82,5 +83,64 @@ test "a shutdown doesn't wait for an idle client" with scenarios {
     send_sigterm()
     expect since.exit_codes() == [0]
     expect checkpoint().at - since.at < 1000
+  })
+}
+
+test "a shutdown tells a client that its open plate gets no report" with scenarios {
+  with_server(() => {
+    _ = send("a", "LAYOUT NF NF\n{criteria}PLATE p\nREAD A1 1 9\n")
+    send_sigterm()
+    expect send("a", "") == "ERROR stopping the server is shutting down\n"
+  })
+}
+
+test "a mistyped exclusion means no report, and earlier plates still get theirs" with scenarios {
+  with_server(() => {
+    _ = send("a", "LAYOUT NF NF\n{criteria}")
+    expect send("a", "PLATE p\nEND\nPLATE q\nEXCLUDE A1 1B\nEND\n").lines()[5..]
+      == ["END p", "ERROR no_such_well line 6: that well isn't in the layout"]
+  })
+}
+
+test "a line may fill the limit, but not pass it" with scenarios {
+  with_server(() => {
+    expect send("a", "{"LAYOUT NF NF".pad_end(16_384)}\n").starts_with("OK ")
+    reply = write_bytes("a", "{"LAYOUT NF NF".pad_end(16_385)}\n", 1s)
+    expect reply.bytes() == "ERROR too_long line 2: a line has at most 16384 bytes\n"
+    expect reply.is_closed()
+  })
+}
+
+test "a slow instrument keeps its plate, but not forever" with scenarios {
+  with_server(() => {
+    _ = send("a", "LAYOUT NF NF\n{criteria}PLATE p\nREAD A1 1 9\n")
+    wait(59m)
+    expect send("a", "READ B1 1 9\nEND\n").starts_with("PLATE p accepted ")
+    wait(61m)
+    expect send("a", "") == "ERROR idle nothing arrived for too long\n"
+  })
+}
+
+test "a dropped connection leaves nothing behind" with scenarios {
+  with_server(() => {
+    _ = send("a", "LAYOUT NF NF\n{criteria}PLATE p\nREAD A1 1 9\n")
+    close("a")
+    expect send("a", "END\n").starts_with("ERROR no_plate line 1")
+  })
+}
+
+test "clients that stream a plate of the same name at once each get their own" with scenarios {
+  with_server(() => {
+    reports = simulate(only: [], () => tasks.map_index(3, i => {
+      client = "client-{i}"
+      _ = send(client, "LAYOUT NSF NXF\n{criteria}PLATE p\nREAD A1 0 {40 * i} 100\n")
+      send(client, "READ B1 0 NA 100\nEND\n")
+    }))
+
+    expect reports.map(text => Text(text.lines()[2])) == [
+      "WELL A2 sample 0 0.00 uncorrected inactive",
+      "WELL A2 sample 40 40.00 uncorrected inactive",
+      "WELL A2 sample 80 80.00 uncorrected promising",
+    ]
   })
 }

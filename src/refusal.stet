@@ -13,4 +13,6 @@ pub table Refusal  | advice: Str {
   no_criteria      | "send CRITERIA before PLATE"
   no_plate         | "send PLATE first"
   plate_open       | "send END for the open plate first"
+  too_long         | "a line has at most 16384 bytes"
+  unfinished       | "the input ended in the middle of a line or a plate"
 }

@@ -67,6 +67,8 @@ pub fn Session.apply(edit self, command: Command) -> Reply {
   :nothing
 }
 
+pub fn Session.has_open_plate(self) -> Bool { @plate is not none }
+
 fn Session.check_between_plates(self) {
-  if @plate is not none { fail Refusal.plate_open }
+  if @has_open_plate() { fail Refusal.plate_open }
 }

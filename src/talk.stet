@@ -3,38 +3,56 @@ import net
 import tasks
 import server/listener
 import ./protocol
+import ./refusal { Refusal }
 import ./replies
 import ./session { Session }
 
 const max_line_size = 16 << 10  // The largest layout takes about 6 KB.
 
 pub const options: listener.Options = listener.Options {
+  idle_timeout: 1h,  // An instrument can take many minutes over a plate.
+  read_timeout: 60s,
   shutdown_timeout: 4s,
   limits: tasks.Limits { cpu: :per_slice(10s), memory: 16 << 20 },
   files_per_connection: 0,
+  memory_per_connection: 1 << 20,  // The largest plate is open.
 }
 
 pub fn handle_connection(edit connection: listener.Connection) {
   var session = Session(), line_number = 0
   loop {
     connection.mark_idle()  // A shutdown doesn't wait for a connection that is between lines.
-    line = connection.read_line(max_line_size)
     line_number += 1
 
     // A client streams without waiting for replies. If the server carried on past a refused line,
     // it would score a plate without an exclusion, or by the last layout. So it hangs up.
-    reply = session.apply(protocol.parse(line)) catch refusal {
-      return connection.send(replies.refusal_line(refusal, line_number))
+    reply = session.apply(protocol.parse(next_line(edit connection, session))) catch Refusal(why) {
+      return connection.send(replies.refusal_line(why, line_number))
     }
 
     if reply is not :nothing { connection.send(replies.text(reply)) }
   }
 }
 
+fn next_line(edit connection: listener.Connection, session: Session) -> List<u8> {
+  connection.read_line(max_line_size) catch reason {
+    if reason is :too_long { fail Refusal.too_long }
+
+    // A client that has only closed its sending side can still be told that no report is coming.
+    is_midway = session.has_open_plate() or connection.buffered_size() > 0
+    if reason is :closed and is_midway { fail Refusal.unfinished }
+    fail reason
+  }
+}
+
 // The listener calls this whenever a connection ends, unless handle_connection returned normally.
 pub fn send_goodbye(socket: net.Conn, reason: listener.EndReason) {
-  match reason {
-    :full => _ = Net.write(socket, "ERROR full the server has no room, so try again later\n")
-    :draining | :idle | :too_long | :stopped(_) | :closed | :aborted => {}
+  line = match reason {
+    :full => "ERROR full the server has no room, so try again later\n"
+    :idle => "ERROR idle nothing arrived for too long\n"
+    :draining => "ERROR stopping the server is shutting down\n"
+    :too_long | :stopped(_) | :closed | :aborted => return
   }
+
+  _ = Net.write(socket, line)
 }
