@@ -73,3 +73,58 @@ test "bias neither makes a promising well nor hides one" {
   expect report.named(:promising) == "C3"
   expect report.scores() == "0 0 0 0 0 100 0 0 0 0 0 100 0 0 70 0 0 100 0 0 0 0 0 100"
 }
+
+// An 8 by 12 plate with a column of each control, and a window of 100 that starts at 1000.
+const standard_roles: Text = "NSSSSSSSSSSF ".repeat(8)
+
+fn standard_readings(reading: fn(Int, Int) -> Int) -> Text {
+  List
+    .filled_by(8, row => {
+      List.filled_by(12, column => "{1000 + reading(row, column) + column / 11 * 100}").join(" ")
+    })
+    .join("\n")
+}
+
+type RowBias = Int where -4 <= it <= 4  // The controls share this, and still have to pass.
+
+test "whatever the bias, the one active well is the one that's found" (
+  row_bias: [RowBias; 8],
+  column_bias: [i8; 4],
+  place: u8,
+) {
+  active = Position { row: place % 8, column: Int(place) / 8 % 10 + 1 }
+  readings = standard_readings((row, column) => {
+    effect = if (Position { row, column }) == active { 70 } else { 0 }
+    effect + row_bias[row] + if 1 <= column <= 4 { Int(column_bias[column - 1]) } else { 0 }
+  })
+
+  report = assess_grid(standard_roles, readings)
+  expect report.named(:promising) == active.name()
+  for well in report.wells.filter(well => well.role is :sample) {
+    expect well.score?.percent == if well.position == active { 70.0 } else { 0.0 }
+  }
+}
+
+test "nothing is promising if the two kinds of control overlap" (
+  no_effect: [i8; 4],
+  full_effect: [i8; 4],
+) {
+  all = no_effect.map(value => Int(value)) + full_effect.map(value => Int(value)) + [10_000]
+  lenient = Criteria { ..usual, min_z_prime: 0.0 }
+  report = assess_grid("NNNNFFFFS", all.map(value => "{value}").join(" "), lenient)
+  if no_effect.any(low => full_effect.any(high => low >= high)) {
+    expect report.named(:promising) == ""
+  }
+}
+
+test "a plate that's accepted has a score for each usable well" (readings: [Reading?; 12]) {
+  lenient = Criteria { ..usual, min_z_prime: 0.0, full_effect: each(quality.Direction.all) }
+  words = readings.map(reading => reading.map(value => "{value}") else "NA")
+  report =
+    assess_grid("NNFF SSSS SSSS", words.chunks(4).map(row => row.join(" ")).join("\n"), lenient)
+  if report.verdict is :accepted {
+    for well in report.wells.filter(well => well.reading is not none) {
+      expect well.score is some(score) and score.percent.abs() < 1e80
+    }
+  }
+}

@@ -1,0 +1,160 @@
+#!/usr/bin/env python3
+"""Compares the built server with a plain model, written from README.md, on made-up screens."""
+import os
+import random
+import socket
+import subprocess
+from statistics import mean, median, stdev
+
+ROWS = [a + b for a in ["", "A", "B"] for b in "ABCDEFGHIJKLMNOPQRSTUVWXYZ"]
+ROLES = {"S": "sample", "N": "no_effect", "F": "full_effect", "X": "unused"}
+CORRECTIONS = [["uncorrected", "column_only"], ["row_only", "both"]]
+MIN_CONTROLS, MIN_Z_PRIME, MIN_SCORE = 3, 0.4, 50
+
+
+def make_layout(rng, rows, columns):
+    """Controls are in the outer columns, or else scattered."""
+    letters = []
+    for _ in range(rows):
+        letters += ["N"] + rng.choices("SX", [19, 1], k=columns - 2) + ["F"]
+    if rng.random() < 0.3:
+        rng.shuffle(letters)
+    return {divmod(index, columns): letter for index, letter in enumerate(letters)}
+
+
+def make_readings(rng, layout, window):
+    noise = rng.choice([0.01, 0.03, 0.12])
+    gaps = rng.choice([0, 0.05, 0.5])
+    row_bias = [rng.gauss(0, noise) for _ in range(64)]
+    column_bias = [rng.gauss(0, noise) for _ in range(96)]
+    readings = {}
+    for (row, column), letter in layout.items():
+        effect = {"N": 0, "F": 1}.get(letter, rng.random() if rng.random() < 0.1 else 0)
+        effect += row_bias[row] + column_bias[column] + rng.gauss(0, noise)
+        if rng.random() >= gaps:
+            readings[row, column] = window * (3 + effect)
+    return readings
+
+
+def polish(scores):
+    """Returns the bias of the rows and of the columns that have three samples or more."""
+    lines = [{}, {}]
+    for well in scores:
+        for axis in (0, 1):
+            lines[axis].setdefault(well[axis], []).append(well)
+    effects = [{key: 0 for key, wells in axis.items() if len(wells) >= 3} for axis in lines]
+    level = median(scores.values()) if scores else 0
+
+    def residual(well):
+        return scores[well] - level - effects[0].get(well[0], 0) - effects[1].get(well[1], 0)
+
+    for _ in range(100):
+        largest = 0
+        for axis in (0, 1):
+            for key in effects[axis]:
+                step = median(map(residual, lines[axis][key]))
+                effects[axis][key] += step
+                largest = max(largest, abs(step))
+        if largest < 0.0001:
+            break
+    return [{key: axis[key] - median(axis.values()) for key in axis} for axis in effects]
+
+
+def model(layout, usable, direction):
+    """Returns the reason for rejecting the plate, its Z', and each score with its correction."""
+    low, high = ([usable[well] for well in usable if layout[well] == kind] for kind in "NF")
+    z_prime = None
+    if min(len(low), len(high)) >= 2:
+        z_prime = 1 - 3 * (stdev(low) + stdev(high)) / abs(mean(high) - mean(low))
+    if min(len(low), len(high)) < MIN_CONTROLS:
+        reason = "too_few_controls"
+    elif z_prime < MIN_Z_PRIME:
+        reason = "poor_separation"
+    elif (mean(high) > mean(low)) != (direction == "higher"):
+        reason = "reversed_controls"
+    else:
+        reason = "none"
+    if not low or not high:
+        return reason, z_prime, {}
+
+    zero, full = median(low), median(high)
+    percent = {well: 100 * (value - zero) / (full - zero) for well, value in usable.items()}
+    samples = {well: percent[well] for well in usable if layout[well] == "S"}
+    rows, columns = polish(samples)
+    scores = {well: (percent[well], "uncorrected") for well in usable}
+    for row, column in samples:
+        score = samples[row, column] - rows.get(row, 0) - columns.get(column, 0)
+        scores[row, column] = score, CORRECTIONS[row in rows][column in columns]
+    return reason, z_prime, scores
+
+
+def name(well):
+    return f"{ROWS[well[0]]}{well[1] + 1}"
+
+
+def check_plate(stream, rng, rows, columns):
+    layout = make_layout(rng, rows, columns)
+    window = rng.choice([1, -1]) * 10 ** rng.uniform(-9, 9)
+    direction = "higher" if (window > 0) == (rng.random() < 0.9) else "lower"
+    readings = make_readings(rng, layout, window)
+    excluded = {well for well in layout if rng.random() < 0.04}
+    readings.update({well: 1e25 for well in excluded if rng.random() < 0.5})
+    usable = {w: v for w, v in readings.items() if w not in excluded and layout[w] != "X"}
+
+    body = [f"READ {name(well)} {value!r}" for well, value in readings.items()]
+    body += [f"EXCLUDE {name(well)}" for well in excluded]
+    rng.shuffle(body)
+    words = ["".join(layout[row, column] for column in range(columns)) for row in range(rows)]
+    criteria = f"min_controls={MIN_CONTROLS} min_z_prime={MIN_Z_PRIME} min_score={MIN_SCORE}"
+    head = [f"LAYOUT {' '.join(words)}", f"CRITERIA full_effect={direction} {criteria}", "PLATE p"]
+    stream.write("\n".join(head + body + ["END\n"]))
+    stream.flush()
+    assert stream.readline().startswith("OK rows=") and stream.readline() == "OK\n"
+
+    reason, z_prime, scores = model(layout, usable, direction)
+    _, _, verdict, *fields = stream.readline().split()
+    header = dict(field.split("=") for field in fields)
+    assert (verdict, header["reason"]) == ("accepted" if reason == "none" else "rejected", reason)
+    assert header["z_prime"] == "NA" if z_prime is None else abs(float(header["z_prime"]) - z_prime) < 1e-9
+
+    promising = 0
+    for well, letter in layout.items():
+        _, position, role, reading, score, correction, status = line = stream.readline().split()
+        assert (position, role) == (name(well), ROLES[letter]), line
+        assert (None if reading == "NA" else float(reading)) == readings.get(well), line
+        if well in scores:
+            assert abs(float(score) - scores[well][0]) < 0.00501, (line, scores[well])
+            assert correction == scores[well][1], line
+        else:
+            assert score == correction == "NA", line
+        if well not in usable:
+            expected = "excluded" if well in excluded or letter == "X" else "missing"
+        elif letter != "S":
+            expected = "control"
+        elif reason != "none":
+            expected = "unreliable"
+        else:
+            expected = "promising" if float(score) >= MIN_SCORE else "inactive"
+        assert status == expected, line
+        promising += status == "promising"
+    assert stream.readline() == "END p\n"
+    assert (int(header["wells"]), int(header["promising"])) == (len(layout), promising)
+    return reason
+
+
+def main():
+    port = int(os.environ["PORT"])
+    command = [os.environ["PROGRAM"], "--listen", f"127.0.0.1:{port}"]
+    with subprocess.Popen(command, stdout=subprocess.PIPE) as server:
+        try:
+            server.stdout.readline()
+            stream = socket.create_connection(("127.0.0.1", port), timeout=60).makefile("rw")
+            shapes = [(2, 3), (4, 6), (8, 12), (16, 24)] * 100 + [(32, 48), (64, 96)] * 4
+            rng = random.Random(1)
+            reasons = {check_plate(stream, rng, *shape) for shape in shapes}
+            assert len(reasons) == 4, f"some verdict was never tried: {reasons}"
+        finally:
+            server.terminate()
+
+
+main()
