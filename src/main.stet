@@ -2,6 +2,7 @@
 //
 // Scores laboratory plates against their controls. README.md describes the protocol.
 import cli
+import cores
 import net
 import tasks
 import server/listener
@@ -14,6 +15,12 @@ data Options is cli.Cli {
 // The exit code is 2 for a bad option, and 1 for any other failure.
 fn main() {
   address = cli.read<Options>("assay").listen
+
+  // Connections share nothing, so each core serves its own.
+  cores.each(cores.count(), _ => serve(address))
+}
+
+fn serve(address: net.Address) {
   has_listened = listener.serve(
     address.host,
     address.port,

@@ -31,6 +31,9 @@ pub fn handle_connection(edit connection: listener.Connection) {
     }
 
     if reply is not :nothing { connection.send(replies.text(reply)) }
+
+    // A client with a backlog of plates never has to wait, so let the others in between them.
+    if reply is :report(_) { _ = tasks.yield_now() }
   }
 }
 

@@ -1,0 +1,79 @@
+#!/usr/bin/env python3
+"""Streams the largest plates from many clients at once, and tries the ends of a real socket."""
+import os
+import random
+import socket
+import subprocess
+from concurrent.futures import ThreadPoolExecutor
+from threading import Thread
+
+PORT = int(os.environ["PORT"])
+ROWS = [a + b for a in ["", "A", "B"] for b in "ABCDEFGHIJKLMNOPQRSTUVWXYZ"][:64]
+CRITERIA = "CRITERIA full_effect=higher min_controls=2 min_z_prime=0.5 min_score=50\n"
+LARGEST = "LAYOUT " + f"N{'S' * 94}F " * 64 + "\n" + CRITERIA
+CLIENTS, PLATES = 16, 10
+
+
+def exchange(text):
+    """Sends all of the text and closes that side, while it reads the reply's lines."""
+    with socket.create_connection(("127.0.0.1", PORT), timeout=60) as client:
+
+        def send():
+            client.sendall(text.encode())
+            client.shutdown(socket.SHUT_WR)
+
+        sender = Thread(target=send)
+        sender.start()
+        lines = client.makefile().read().splitlines()
+        sender.join()
+        return lines
+
+
+def stream_plates(client):
+    """Each client's plates have one active well, in a place of their own."""
+    rng = random.Random(client)
+    reads = ""
+    for row, letters in enumerate(ROWS):
+        samples = [rng.uniform(-10, 10) for _ in range(94)]
+        if row == client:
+            samples[client] = 90
+        reads += f"READ {letters}1 0 {' '.join(map(repr, samples))} 100\n"
+    lines = exchange(LARGEST + "".join(f"PLATE p{n}\n{reads}END\n" for n in range(PLATES)))
+    assert len(lines) == 2 + PLATES * (6144 + 2)
+    assert [line for line in lines if line.startswith("END ")] == [f"END p{n}" for n in range(PLATES)]
+    promising = [line.split()[1] for line in lines if line.endswith(" promising")]
+    assert promising == [f"{ROWS[client]}{client + 2}"] * PLATES, promising
+
+
+def check_longest_report():
+    """The widest readings on the narrowest scale have the longest scores."""
+    row = f"1e-30 {'-1.2345678901234567e29 ' * 94} 1.0000000000000003e-30"
+    reads = "".join(f"READ {letters}1 {row}\n" for letters in ROWS)
+    assert exchange(f"{LARGEST}PLATE {'p' * 16000}\n{reads}END\n")[-1] == f"END {'p' * 16000}"
+
+
+def check_endings():
+    agreed = f"LAYOUT NF NF\n{CRITERIA}"
+    assert exchange(agreed)[-1] == "OK"
+    assert exchange(f"{agreed}PLATE p\n")[-1].startswith("ERROR unfinished line 4:")
+    assert exchange("LAYOUT NF NF")[-1].startswith("ERROR unfinished line 1:")
+
+    # The error reaches a client that's still streaming.
+    [line] = exchange("PLATE p\n" + "READ A1 1\n" * 100_000)
+    assert line.startswith("ERROR no_layout line 1:")
+
+
+def main():
+    command = [os.environ["PROGRAM"], "--listen", f"127.0.0.1:{PORT}"]
+    with subprocess.Popen(command, stdout=subprocess.PIPE) as server:
+        try:
+            server.stdout.readline()
+            with ThreadPoolExecutor(CLIENTS) as pool:
+                list(pool.map(stream_plates, range(CLIENTS)))
+            check_longest_report()
+            check_endings()
+        finally:
+            server.terminate()
+
+
+main()
