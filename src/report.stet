@@ -79,6 +79,40 @@ fn status(well: Well, analysis: Analysis, criteria: Criteria) -> Status {
   if score.percent >= criteria.min_score { :promising } else { :inactive }
 }
 
+// The readings of the usable wells that have a role, described without the code's own helpers.
+spec fn usable_readings(wells: [Well], role: Role) -> [F64] {
+  wells.filter_map(well => {
+    if is_usable(well) and well.role == role and well.entry is :reads(value) {
+      F64(value)
+    } else {
+      none
+    }
+  })
+}
+
+// The test is given every usable control, as its own kind, and nothing else.
+pub proof fn tests_the_usable_controls(plate: Plate) {
+  spec controls = scoring.controls_in(plate.measurements())
+
+  claim identical(controls.no_effect, usable_readings(plate.wells, :no_effect))
+  claim identical(controls.full_effect, usable_readings(plate.wells, :full_effect))
+
+  measures_role(plate.wells, :no_effect)
+  measures_role(plate.wells, :full_effect)
+}
+
+proof fn measures_role(wells: [Well], role: Role) {
+  claim identical(
+    wells
+      .filter_map(well => well.measurement())
+      .filter(each => each.role == role)
+      .map(each => each.value),
+    usable_readings(wells, role),
+  )
+
+  if wells.size > 0 { measures_role(wells[..wells.size - 1], role) }
+}
+
 spec fn is_usable(well: Well) -> Bool {
   well.entry is :reads(_) and not well.is_excluded and well.role is not :unused
 }
