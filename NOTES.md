@@ -28,3 +28,20 @@ SPEC.md is a short brief, so these were decided here. The owner may want them ot
 5. A plate is judged by the layout and the test that were agreed when it began, and by its own
    readings alone.
 6. A reading is never silently dropped or replaced.
+
+## Other rules
+
+- Blank lines are ignored, but count toward the line number in an error. A line may end in CR LF.
+- Commands and well names are in capitals. A lower-case row is refused, since some instruments use
+  `a` to mean the row after `Z`.
+- A plate's name may be used again. Each `END` gets its own report, and nothing is merged.
+- `READ A1 NA` counts as that well's one reading. Excluding a well twice is harmless.
+- An `X` well may be read, since instruments read every well. It's reported as `excluded`.
+- A well that's both excluded and missing is reported as `excluded`.
+- If a plate fails in several ways, the reason is the first of `too_few_controls`,
+  `poor_separation` and `reversed_controls`.
+- A plate with good controls and no usable samples is accepted, with nothing promising.
+- The arithmetic is in 64-bit floats, so a Z′ that equals the minimum on paper may fall a last digit
+  to either side of it. The verdict follows the Z′ that's reported.
+- The polish takes rows first. It stops when no median is as large as 0.0001 points, or after 100
+  rounds.

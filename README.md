@@ -1,3 +1,118 @@
 # Assay plates made comparable
 
-A TCP server that turns streamed plate readings into scores against each plate's controls.
+A TCP server that turns streamed plate readings into scores against each plate's own controls. It
+rejects a plate whose controls don't separate, removes row and column bias by median polish, and
+names the promising wells. It saves nothing and has no sign-in, and connections share nothing.
+
+## Running it
+
+    stet build
+    tmp/main --listen 127.0.0.1:7400
+
+Then, in another terminal:
+
+    python3 example/send.py 127.0.0.1 7400 < example/plate.txt
+
+That sends this plate, whose row A reads far too low:
+
+    LAYOUT NSSSSF NSSSSF NSSSSF NSSSSF
+    CRITERIA full_effect=lower min_controls=3 min_z_prime=0.5 min_score=50
+    PLATE kinase-7
+    READ A1 1010  420  390  410  400 100
+    READ B1  990 1010  990 1000   NA 110
+    READ C1 1000  990  280 1010 1000  90
+    READ D1 1000 1000 1010    3  990 100
+    EXCLUDE D4
+    END
+
+The reply, with most of its wells left out here, finds that only C3 is active:
+
+    OK rows=4 columns=6 sample=16 no_effect=4 full_effect=4 unused=0
+    OK
+    PLATE kinase-7 accepted reason=none z_prime=0.9455668946048182 wells=24 promising=1
+    WELL A1 no_effect 1010 -1.11 uncorrected control
+    WELL A2 sample 420 -0.56 both inactive
+    WELL B5 sample NA NA NA missing
+    WELL C3 sample 280 78.33 both promising
+    WELL D4 sample 3 NA NA excluded
+    END kinase-7
+
+## The protocol
+
+A command is one line of UTF-8, of at most 16,384 bytes. Send `LAYOUT` and `CRITERIA`, and then any
+number of plates, one at a time. Either can be sent again between plates.
+
+| Command | Meaning | Reply |
+|-|-|-|
+| `LAYOUT row…` | A word for each row, and a letter for each well: `S` sample, `N` no-effect control, `F` full-effect control, `X` unused. Up to 64 rows of 96, with at least two `N` and two `F`. | `OK`, with counts |
+| `CRITERIA …` | The agreed test, with all four of `full_effect` (`higher` or `lower` than no effect), `min_controls` (2 or more, of each kind), `min_z_prime` (0 to 1) and `min_score`. | `OK` |
+| `PLATE name` | Begins a plate. | none |
+| `READ well value…` | Reads that well, and further values go to the wells on its right. A value is `NA`, 0, or from 1e-30 to 1e30 of either sign. Wells come in any order, each at most once. | none |
+| `EXCLUDE well…` | Leaves wells out of this plate, before or after they're read. | none |
+| `END` | Completes the plate. Any well that wasn't read is missing. | the report |
+
+Rows are `A` to `Z` and then `AA` onward. `B07` means `B7`, and is reported as `B7`.
+
+A report is a `PLATE` line, a `WELL` line for each well in row order, and an `END` line.
+
+    PLATE name accepted|rejected reason=… z_prime=… wells=… promising=…
+    WELL position role reading score correction status
+    END name
+
+- **reason** is `none`, `too_few_controls`, `poor_separation` or `reversed_controls`.
+- **correction** is the bias that was removed: `both`, `row_only`, `column_only` or `uncorrected`.
+- **status** is `promising`, `inactive`, `unreliable` (a sample on a rejected plate), `control`,
+  `missing` or `excluded`.
+- A value that doesn't exist is `NA`.
+
+**Any error closes the connection,** so that no plate is scored from input that was only partly
+understood. The last line is `ERROR code` and an explanation, which gives the number of a refused
+line. Reports that came before it stand. Connect again, and resend from the layout on. The server
+also hangs up after an hour of silence, or a minute in the middle of a line, and when it shuts down.
+
+Read the replies while you send, as example/send.py does. A client that leaves a few megabytes
+unread is made to wait, and is dropped after a minute.
+
+## The method
+
+Only usable wells take part: those that were read, and are neither excluded nor unused.
+
+1. **The test.** Z′ is 1 − 3 × (sd of N + sd of F) / |mean of F − mean of N|, on the readings as
+   they came, with sample standard deviations. A plate is accepted if it has enough controls, Z′ is
+   at least the minimum, and full effect lies on the agreed side.
+2. **The scale.** A well scores 0 at the median of N, and 100 at the median of F. If there's no such
+   scale, the plate is rejected and has no scores.
+3. **The bias.** Row and column medians are subtracted from the samples until they settle (Tukey's
+   median polish). Each sample's score then loses the amount by which its row and its column differ
+   from the median row and column. Controls aren't corrected, and nor is a row or a column with
+   fewer than three usable samples.
+4. **The result.** Scores are rounded to two places. A sample on an accepted plate is promising if
+   its score is at least the minimum.
+
+Median polish supposes that most samples in each row and column are inactive. If half or more are
+active, as in a dose series, their effect is taken for bias.
+
+## What's proved, and what's tested
+
+Proved, for every report that's made:
+
+- A plate is accepted exactly when its usable controls pass the agreed test, and a plate that fails
+  has no promising well. The arithmetic of Z′ and of the means is only tested.
+- On an accepted plate, the promising wells are exactly the usable samples whose scores reach the
+  minimum.
+- Missing and excluded wells influence nothing. Two plates with the same usable wells and criteria
+  get the same verdict and Z′, and the same result for each of those wells.
+- A report has every well of the layout exactly once, with its own position, role and reading. Each
+  gets one line, which gives that position's name and that well's status.
+- Recording a reading changes only its own well, and a second one for that well is refused. An
+  exclusion changes no reading.
+- A plate begins empty, and its layout and criteria can't change while it's open. `END` reports the
+  open plate and closes it.
+
+Checked at run time: each usable sample on an accepted plate has a score.
+
+Only tested: the values of the scores, parsing, which wells a `READ` or `EXCLUDE` line is applied to,
+that no two wells share a name (all 6,144 are tried), the rest of the reply's text, and the handling
+of connections. test/reference.py compares some 400 made-up plates with a plain model, and
+test/load.py streams the largest plates from 16 clients at once. A plate of 6,144 wells takes about
+15 ms.

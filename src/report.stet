@@ -137,8 +137,9 @@ pub proof fn only_usable_wells_count(a: Plate, b: Plate) {
       }
   }
 
+  // The statistics see only the measurements, and those come from the usable wells alone.
   measures_usable_wells(a.wells)
-  measures_usable_wells(b.wells)
+  measures_usable_wells(b.wells)  // The same goes for the other plate.
   prove identical(a.measurements(), b.measurements())
 }
 
