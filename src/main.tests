@@ -144,3 +144,13 @@ test "clients that stream a plate of the same name at once each get their own" w
     ]
   })
 }
+
+test "a client that stalls in the middle of a line gets a minute" with scenarios {
+  with_server(() => {
+    expect send("a", "LAYOUT NF NF\nLAY").starts_with("OK ")
+    wait(50s)
+    expect send("a", "") == ""
+    wait(15s)
+    expect send("a", "") == "ERROR idle nothing arrived for too long\n"
+  })
+}
