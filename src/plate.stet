@@ -1,6 +1,6 @@
 // A plate whose readings are arriving.
 import ./layout { Layout, Role }
-import ./position { Position }
+import ./position { Column, Position }
 import ./quality { Criteria }
 import ./refusal { Refusal }
 
@@ -64,6 +64,52 @@ pub fn Plate.record(edit self, position: Position, reading: Reading?) {
   @wells[index].entry = if reading is some(value) { :reads(value) } else { :no_reading }
 }
 
+// Whether a run of wells that starts at `first` is on the plate, and none of them has been read.
+pub spec fn Plate.awaits_readings(self, first: Position, count: Int) -> Bool {
+  (count == 0 or (first.row < @layout.rows and first.column + count <= @layout.columns))
+    and every well in @wells {
+      if is_in_run(well.position, first, count) { well.entry is :unsent }
+    }
+}
+
+spec fn is_in_run(position: Position, first: Position, count: Int) -> Bool {
+  position.row == first.row and first.column <= position.column < first.column + count
+}
+
+// Each reading is in its own well, counting rightward from `first`, and no other well has changed.
+pub spec fn Plate.is_after_reading(
+  self,
+  before: Plate,
+  first: Position,
+  readings: [Reading?],
+) -> Bool {
+  @wells.size == before.wells.size and every at, well in @wells {
+    if is_in_run(well.position, first, readings.size) {
+      identical(well.reading(), readings[well.position.column - first.column])
+        and well.entry is not :unsent
+        and well.is_excluded == before.wells[at].is_excluded
+    } else {
+      identical(well, before.wells[at])
+    }
+  }
+}
+
+// Records the readings of `first` and of the wells to its right.
+pub fn Plate.record_from(edit self, first: Position, readings: [Reading?]) {
+  claim succeeds == (old self).awaits_readings(first, readings.size)
+  claim if succeeds { @is_after_reading(old self, first, readings) }
+  claim @has_same_terms(old self)
+
+  for offset, reading in readings {
+    invariant @has_same_terms(old self)
+    invariant (old self).awaits_readings(first, offset)
+    invariant @is_after_reading(old self, first, readings[..offset])
+
+    column = Column.of(first.column + offset) else fail Refusal.no_such_well
+    @record(Position { row: first.row, column }, reading)
+  }
+}
+
 // A well may be excluded before or after it's read.
 pub fn Plate.exclude(edit self, position: Position) {
   claim succeeds == (@layout.index_of(position) is not none)
@@ -76,6 +122,34 @@ pub fn Plate.exclude(edit self, position: Position) {
 
   index = @layout.index_of(position) else fail Refusal.no_such_well
   @wells[index].is_excluded = true
+}
+
+pub spec fn Plate.has_wells_at(self, positions: [Position]) -> Bool {
+  every position in positions {
+    position.row < @layout.rows and position.column < @layout.columns
+  }
+}
+
+// The excluded wells are those that were before and those that are named. No reading has changed.
+pub spec fn Plate.is_after_excluding(self, before: Plate, positions: [Position]) -> Bool {
+  @wells.size == before.wells.size and every at, well in @wells {
+    well.is_excluded == (before.wells[at].is_excluded or positions.has(well.position))
+      and identical(well.entry, before.wells[at].entry)
+  }
+}
+
+pub fn Plate.exclude_all(edit self, positions: [Position]) {
+  claim succeeds == (old self).has_wells_at(positions)
+  claim if succeeds { @is_after_excluding(old self, positions) }
+  claim @has_same_terms(old self)
+
+  for done, position in positions {
+    invariant @has_same_terms(old self)
+    invariant (old self).has_wells_at(positions[..done])
+    invariant @is_after_excluding(old self, positions[..done])
+
+    @exclude(position)
+  }
 }
 
 pub fn Well.reading(self) -> Reading? {

@@ -1,7 +1,6 @@
 // What one connection has agreed, and what each command does to that.
 import ./layout { Layout }
 import ./plate { Plate }
-import ./position { Column, Position }
 import ./protocol { Command }
 import ./quality { Criteria }
 import ./refusal { Refusal }
@@ -29,6 +28,16 @@ pub fn Session.apply(edit self, command: Command) -> Reply {
     @plate is none and old @plate is some(ended) and identical(sent, report.assess(ended))
   }
 
+  // **A reading is never dropped or replaced, and nor is an exclusion.** READ and EXCLUDE change
+  // just the wells that they name, and no other command changes any, even if it's refused.
+  claim if old @plate is some(before) and @plate is some(after) {
+    match command {
+      :record(first, readings) => fails or after.is_after_reading(before, first, readings)
+      :exclude(positions) => fails or after.is_after_excluding(before, positions)
+      else => identical(after.wells, before.wells)
+    }
+  }
+
   match command {
     :blank => {}
     :set_layout(layout) => {
@@ -49,14 +58,11 @@ pub fn Session.apply(edit self, command: Command) -> Reply {
     }
     :record(first, readings) => {
       edit plate = @plate else fail Refusal.no_plate
-      for offset, reading in readings {
-        column = Column.of(first.column + offset) else fail Refusal.no_such_well
-        plate.record(Position { row: first.row, column }, reading)
-      }
+      plate.record_from(first, readings)
     }
     :exclude(positions) => {
       edit plate = @plate else fail Refusal.no_plate
-      for position in positions { plate.exclude(position) }
+      plate.exclude_all(positions)
     }
     :end_plate => {
       plate = @plate.take() else fail Refusal.no_plate

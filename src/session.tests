@@ -47,3 +47,12 @@ test "new criteria apply to the plates after them" {
   reports = run("{agreed}{readings}{criteria.replace("0.5", "0.99")}{readings}")
   expect reports.map(finished => finished.verdict) == [:accepted, :poor_separation]
 }
+
+test "a line reaches every well that it names, and no other" {
+  lines = "PLATE p\nEXCLUDE A2 B3 A2 B1\nREAD B2 5 6\n\nREAD A1 1 NA 3\nEND"
+  wells = run(agreed + lines)[0].wells
+  expect wells.map(well => well.reading.map(value => "{value}") else "NA").join(" ")
+    == "1 NA 3 NA 5 6"
+  expect wells.filter(well => well.status is :excluded).map(well => well.position.name()).join(" ")
+    == "A2 B1 B3"
+}
