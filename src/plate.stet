@@ -30,10 +30,14 @@ pub spec fn Plate.has_same_terms(self, other: Plate) -> Bool {
   @name == other.name and @layout == other.layout and identical(@criteria, other.criteria)
 }
 
+pub spec fn Plate.is_untouched(self) -> Bool {
+  every well in @wells { well.entry is :unsent and not well.is_excluded }
+}
+
 pub fn Plate.new(name: Str, layout: Layout, criteria: Criteria) -> Plate {
   // Nothing is carried over from another plate.
   claim result.name == name and result.layout == layout and identical(result.criteria, criteria)
-  claim every well in result.wells { well.entry is :unsent and not well.is_excluded }
+  claim result.is_untouched()
 
   wells = List.filled_by(layout.roles.size, index => Well {
     position: layout.position_at(index),

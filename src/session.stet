@@ -14,9 +14,48 @@ pub type Session { layout: Layout? = none, criteria: Criteria? = none, plate: Pl
 
 pub type Reply = nothing | layout_set(Layout) | criteria_set | report(Report)
 
-pub fn Session.new() -> Session { Session {} }
+pub fn Session.new() -> Session {
+  claim result.layout is none and result.criteria is none and result.plate is none
+
+  Session {}
+}
+
+// Which commands are valid, as README.md describes them.
+spec fn Session.allows(self, command: Command) -> Bool {
+  match command {
+    :blank => true
+    :set_layout(_) | :set_criteria(_) => @plate is none
+    :begin_plate(_) => @plate is none and @layout is not none and @criteria is not none
+    :record(first, readings) => @plate is some(open) and open.awaits_readings(first, readings.size)
+    :exclude(positions) => @plate is some(open) and open.has_wells_at(positions)
+    :end_plate => @plate is not none
+  }
+}
 
 pub fn Session.apply(edit self, command: Command) -> Reply {
+  // Every valid command is taken, and every other one is refused.
+  claim succeeds == (old self).allows(command)
+
+  // LAYOUT and CRITERIA put in force what was sent, and say so. Nothing else changes the terms.
+  claim if succeeds and command is :set_layout(sent) {
+    @layout == sent and result is :layout_set(shown) and shown == sent
+  } else {
+    @layout == old @layout and not (succeeds and result is :layout_set(_))
+  }
+
+  claim if succeeds and command is :set_criteria(sent) {
+    @criteria is some(agreed) and identical(agreed, sent) and result is :criteria_set
+  } else {
+    identical(@criteria, old @criteria) and not (succeeds and result is :criteria_set)
+  }
+
+  // Only PLATE opens a plate, which has the name that was sent and nothing from an earlier plate.
+  claim if succeeds and command is :begin_plate(name) {
+    @plate is some(open) and open.name == name and open.is_untouched()
+  } else {
+    old @plate is not none or @plate is none
+  }
+
   // An open plate stays open, on the same terms, until END.
   claim if old @plate is some(before) and command is not :end_plate {
     @plate is some(after) and after.has_same_terms(before)
