@@ -23,3 +23,8 @@ test "a layout has at most 64 rows and 96 columns" {
   expect parse(List.filled(65, widest[..])) fails :bad_shape
   expect parse(List.filled(64, too_wide[..])) fails :bad_shape
 }
+
+test "a layout may be one row or one column" {
+  expect parse(["FNNF"]).roles == [:full_effect, :no_effect, :no_effect, :full_effect]
+  expect parse(["F", "N", "N", "F"]).roles == [:full_effect, :no_effect, :no_effect, :full_effect]
+}
