@@ -1,4 +1,5 @@
 // Parses the lines that a client sends.
+import ./grammar
 import ./layout { Layout }
 import ./plate { Reading }
 import ./position { Position }
@@ -15,8 +16,20 @@ pub type Command =
   | blank
 
 pub fn parse(line: [u8]) -> Command {
+  // Just the lines that README.md describes are taken, and each is taken to mean what it says.
+  claim succeeds == (line.utf8() is some(text) and grammar.is_command(text.words().list()))
+  claim if succeeds {
+    line.utf8() is some(text) and grammar.means(text.words().list(), result)
+  }
+
   text = line.utf8() else fail Refusal.bad_command
-  words = text.words().list()
+  parse_words(text.words().list())
+}
+
+fn parse_words(words: [Str]) -> Command {
+  claim succeeds == grammar.is_command(words)
+  claim if succeeds { grammar.means(words, result) }
+
   match words {
     [] => :blank
     ["LAYOUT", ..] => :set_layout(layout.parse(words[1..]))
@@ -32,6 +45,9 @@ pub fn parse(line: [u8]) -> Command {
 
 // Nothing has a default, since the client has to agree to the whole test.
 fn parse_criteria(words: [Str]) -> Criteria? {
+  claim (result is not none) == grammar.is_criteria(words)
+  claim if result is some(criteria) { grammar.means_criteria(words, criteria) }
+
   if words.size != 4 { return none }
   Criteria {
     full_effect: try Direction.from_name(try setting(words, "full_effect")),
@@ -43,6 +59,8 @@ fn parse_criteria(words: [Str]) -> Criteria? {
 
 // Finds the word `key=value`, and returns its value.
 fn setting(words: [Str], key: Str) -> Text? {
+  claim result == grammar.value_of(words, key)
+
   words.filter_map(word => word.strip_prefix("{key}=").map(value => Text(value))).first()
 }
 
@@ -52,9 +70,17 @@ fn parse_name(word: Str) -> Text {
   word
 }
 
-fn parse_well(word: Str) -> Position { position.parse(word) else fail Refusal.no_such_well }
+fn parse_well(word: Str) -> Position {
+  claim succeeds == grammar.is_well(word)
+  claim if succeeds { result.is_named(word) }
+
+  position.parse(word) else fail Refusal.no_such_well
+}
 
 fn parse_reading(word: Str) -> Reading? {
+  claim succeeds == grammar.is_reading(word)
+  claim if succeeds { grammar.means_reading(word, result) }
+
   if word == "NA" { return none }
   number = word.to_float() else fail Refusal.bad_reading
   if number == 0.0 and not spells_zero(word) { fail Refusal.bad_reading }  // as 1e-999 would be

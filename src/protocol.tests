@@ -47,3 +47,19 @@ test "any line is parsed or refused" (verb: u8, rest: List<u8>) {
   verbs = ["", "LAYOUT ", "CRITERIA ", "PLATE ", "READ ", "READ A1 ", "EXCLUDE "]
   _ = parse(concat([verbs[verb % verbs.size], rest])) catch _ { return }
 }
+
+test "criteria may be at the ends of their ranges" {
+  limit = each(0.0, 1.0)
+  expect parse("CRITERIA full_effect=higher min_controls=2 min_z_prime={limit} min_score=-5")
+    == :set_criteria(Criteria {
+      full_effect: :higher,
+      min_controls: 2,
+      min_z_prime: limit,
+      min_score: -5.0,
+    })
+}
+
+test "one bad word spoils a whole line" {
+  expect parse(each("READ A1 1 2 x", "READ A1 x 1 2")) fails :bad_reading
+  expect parse(each("EXCLUDE A1 A2 x", "EXCLUDE x A1 A2")) fails :no_such_well
+}

@@ -1,0 +1,77 @@
+// Which lines are commands and what each one means, as README.md has it. The parser is proved
+// against this, so it's for claims alone, and mustn't share the parser's helpers or limits.
+import ./layout
+import ./plate { Reading }
+import ./position { Position }
+import ./protocol { Command }
+import ./quality { Criteria }
+
+pub spec fn is_command(words: [Str]) -> Bool {
+  match words {
+    [] | ["END"] => true
+    ["LAYOUT", ..] => layout.is_valid(words[1..])
+    ["CRITERIA", ..] => is_criteria(words[1..])
+    ["PLATE", name] => every c in name.char_list() { not c.is_unsafe_to_print() }
+    ["READ", first, _, ..] => is_well(first) and every word in words[2..] { is_reading(word) }
+    ["EXCLUDE", _, ..] => every word in words[1..] { is_well(word) }
+    else => false
+  }
+}
+
+pub spec fn means(words: [Str], command: Command) -> Bool {
+  match command {
+    :blank => words.size == 0
+    :set_layout(sent) => words is ["LAYOUT", ..] and sent.is_spelled_by(words[1..])
+    :set_criteria(sent) => words is ["CRITERIA", ..] and means_criteria(words[1..], sent)
+    :begin_plate(name) => words is ["PLATE", word] and word == name
+    :record(first, readings) => words is ["READ", well, ..]
+      and first.is_named(well)
+      and words.size == readings.size + 2
+      and every at, reading in readings { means_reading(words[at + 2], reading) }
+    :exclude(positions) => words is ["EXCLUDE", ..]
+      and words.size == positions.size + 1
+      and every at, position in positions { position.is_named(words[at + 1]) }
+    :end_plate => words is ["END"]
+  }
+}
+
+pub spec fn is_well(word: Str) -> Bool {
+  any position: Position { position.is_named(word) }
+}
+
+// A number that's too small for a float rounds to 0, but its digits show that it isn't 0.
+pub spec fn is_reading(word: Str) -> Bool {
+  number = word.to_float() else return word == "NA"
+  if number != 0.0 { return 1e-30 <= number.abs() <= 1e30 }
+  every digit in word.lower_ascii().cut('e').0.bytes { not ('1' <= digit <= '9') }
+}
+
+pub spec fn means_reading(word: Str, reading: Reading?) -> Bool {
+  if reading is some(value) {
+    word.to_float() is some(sent) and identical(F64(value), sent)
+  } else {
+    word == "NA"
+  }
+}
+
+// There are four words for four settings, so none can be given twice.
+pub spec fn is_criteria(words: [Str]) -> Bool {
+  words.size == 4
+    and (value_of(words, "full_effect") is some(word) and (word == "higher" or word == "lower"))
+    and (value_of(words, "min_controls")?.to_int() is some(count) and count >= 2)
+    and (value_of(words, "min_z_prime")?.to_float() is some(limit) and 0.0 <= limit <= 1.0)
+    and value_of(words, "min_score")?.to_float() is not none
+}
+
+pub spec fn means_criteria(words: [Str], criteria: Criteria) -> Bool {
+  value_of(words, "full_effect")
+      == (if criteria.full_effect is :higher { "higher" } else { "lower" })
+    and value_of(words, "min_controls")?.to_int() == criteria.min_controls
+    and value_of(words, "min_z_prime")?.to_float() == criteria.min_z_prime
+    and value_of(words, "min_score")?.to_float() == criteria.min_score
+}
+
+pub spec fn value_of(words: [Str], key: Str) -> Str? {
+  prefix = "{key}="
+  words.first_where(word => word.starts_with(prefix))?.strip_prefix(prefix)
+}
