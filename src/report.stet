@@ -22,6 +22,18 @@ pub spec fn passes_test(plate: Plate) -> Bool {
   quality.passes(scoring.controls_in(plate.measurements()), plate.criteria)
 }
 
+// Only one of these holds for any well, except that its score decides between the first two.
+spec fn may_have_status(well: Well, status: Status, plate_passes: Bool) -> Bool {
+  match status {
+    :promising | :inactive => is_usable(well) and well.role is :sample and plate_passes
+    :unreliable => is_usable(well) and well.role is :sample and not plate_passes
+    :control => is_usable(well) and well.role is :no_effect | :full_effect
+    :missing =>
+      well.entry is :unsent | :no_reading and not well.is_excluded and well.role is not :unused
+    :excluded => well.is_excluded or well.role is :unused
+  }
+}
+
 pub fn assess(plate: Plate) -> Report {
   // **A plate whose controls fail the agreed test never yields a promising result.**
   claim (result.verdict is :accepted) == passes_test(plate)
@@ -49,6 +61,18 @@ pub fn assess(plate: Plate) -> Report {
           and score.percent >= plate.criteria.min_score)
     }
   }
+
+  // Every other status means what README.md says, too.
+  claim every index, well in result.wells {
+    may_have_status(plate.wells[index], well.status, passes_test(plate))
+  }
+
+  // A missing or excluded well has no score.
+  claim every index, well in result.wells {
+    if not is_usable(plate.wells[index]) { well.score is none }
+  }
+
+  claim result.name == plate.name
 
   analysis = scoring.analyze(plate.measurements(), plate.criteria)
   Report {

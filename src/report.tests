@@ -128,3 +128,24 @@ test "a plate that's accepted has a score for each usable well" (readings: [Read
     }
   }
 }
+
+test "a well that's left out is excluded even if it wasn't read, and has no score" {
+  var plate = Plate("p", layout.parse(["NNFFXXSSSS"]), usual)
+  plate.record_from(Position { row: 0, column: 0 }, [
+    0.0,
+    0.0,
+    9.0,
+    9.0,
+    9.0,
+    none,
+    9.0,
+    none,
+    none,
+  ])
+  plate.exclude_all([Position { row: 0, column: 6 }, Position { row: 0, column: 7 }])
+  report = assess(plate)
+  expect report.named(:control) == "A1 A2 A3 A4"
+  expect report.named(:excluded) == "A5 A6 A7 A8"
+  expect report.named(:missing) == "A9 A10"
+  expect report.scores() == "0 0 100 100 NA NA NA NA NA NA"
+}
