@@ -1,4 +1,5 @@
 // The test that a plate's controls have to pass.
+import math
 import ./layout { fewest_controls }
 import ./stats
 
@@ -32,6 +33,8 @@ fn Controls.window(self) -> F64 {
 // The Z′ factor of Zhang, Chung and Oldenburg (1999): the share of the window that's left clear by
 // three standard deviations on each side. It's none if there's no window, or no spread to measure.
 pub fn Controls.z_prime(self) -> F64? {
+  claim identical(result, defined_z_prime(self))
+
   if @no_effect.size < fewest_controls or @full_effect.size < fewest_controls { return none }
   window = @window().abs()
   if window == 0.0 { return none }
@@ -39,24 +42,61 @@ pub fn Controls.z_prime(self) -> F64? {
   1.0 - 3.0 * spread / window
 }
 
-// **The agreed test.**
+// **The agreed test,** as README.md defines it. This shares no helper with the code that it judges,
+// apart from the library's sums.
 pub spec fn passes(controls: Controls, criteria: Criteria) -> Bool {
+  has_enough(controls, criteria)
+    and separates(controls, criteria)
+    and rises_or_falls_as_agreed(controls, criteria)
+}
+
+spec fn has_enough(controls: Controls, criteria: Criteria) -> Bool {
   controls.no_effect.size >= criteria.min_controls
     and controls.full_effect.size >= criteria.min_controls
-    and controls.z_prime() is some(z_prime)
-    and z_prime >= criteria.min_z_prime
-    and (controls.window() > 0.0) == (criteria.full_effect is :higher)
+}
+
+spec fn separates(controls: Controls, criteria: Criteria) -> Bool {
+  defined_z_prime(controls) is some(z_prime) and z_prime >= criteria.min_z_prime
+}
+
+spec fn rises_or_falls_as_agreed(controls: Controls, criteria: Criteria) -> Bool {
+  match criteria.full_effect {
+    :higher => average(controls.full_effect) > average(controls.no_effect)
+    :lower => average(controls.full_effect) < average(controls.no_effect)
+  }
+}
+
+pub spec fn defined_z_prime(controls: Controls) -> F64? {
+  low = controls.no_effect
+  high = controls.full_effect
+  if low.size < 2 or high.size < 2 { return none }
+  distance = (average(high) - average(low)).abs()
+  if distance == 0.0 { return none }
+  1.0 - 3.0 * (deviation(low) + deviation(high)) / distance
+}
+
+spec fn average(readings: [F64]) -> F64 { math.sum(readings) / F64(readings.size) }
+
+spec fn deviation(readings: [F64]) -> F64 {
+  center = average(readings)
+  squares = math.sum(readings.map(reading => (reading - center) * (reading - center)))
+  (squares / F64(readings.size - 1)).sqrt()
 }
 
 pub fn judge(controls: Controls, criteria: Criteria) -> Verdict {
   claim (result is :accepted) == passes(controls, criteria)
 
+  // A plate that fails in several ways is given the first of these reasons.
+  claim (result is :too_few_controls) == not has_enough(controls, criteria)
+  claim (result is :poor_separation)
+    == (has_enough(controls, criteria) and not separates(controls, criteria))
+
   if min(controls.no_effect.size, controls.full_effect.size) < criteria.min_controls {
     return :too_few_controls
   }
 
-  separates = controls.z_prime() is some(z_prime) and z_prime >= criteria.min_z_prime
-  if not separates { return :poor_separation }
+  is_separated = controls.z_prime() is some(z_prime) and z_prime >= criteria.min_z_prime
+  if not is_separated { return :poor_separation }
 
   // Z′ has no sign, so it's as good for a plate that was loaded backwards.
   direction: Direction = if controls.window() > 0.0 { :higher } else { :lower }

@@ -41,6 +41,11 @@ pub fn assess(plate: Plate) -> Report {
     every well in result.wells { well.status is not :promising }
   }
 
+  // The report gives the reason and the Z′ of this plate's own controls.
+  spec controls = scoring.controls_in(plate.measurements())
+  claim result.verdict == quality.judge(controls, plate.criteria)
+  claim identical(result.z_prime, quality.defined_z_prime(controls))
+
   // **Every well is reported exactly once, under its original position,** with its own reading.
   claim result.wells.size == plate.layout.rows * plate.layout.columns
   claim every index, well in result.wells {

@@ -11,7 +11,7 @@ pub fn standard_deviation(values: [F64]) -> F64 {
   require values.size >= 2
 
   center = mean(values)
-  squares = math.sum_of(values, value => (value - center) * (value - center))
+  squares = math.sum(values.map(value => (value - center) * (value - center)))
   (squares / F64(values.size - 1)).sqrt()
 }
 
