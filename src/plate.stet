@@ -172,5 +172,12 @@ pub fn Well.measurement(self) -> Measurement? {
 
 // This is all that the statistics are given, so they can't tell that any other well exists.
 pub fn Plate.measurements(self) -> List<Measurement> {
+  claim result.all_distinct(each => each.position)
+  claim every well in @wells {
+    if well.measurement() is none {
+      every each in result { each.position != well.position }
+    }
+  }
+
   @wells.filter_map(well => well.measurement())
 }

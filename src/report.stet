@@ -1,6 +1,6 @@
 // What the client is told about a complete plate.
 import ./layout { Role }
-import ./plate { Plate, Reading, Well }
+import ./plate { Measurement, Plate, Reading, Well }
 import ./position { Position }
 import ./quality { Criteria, Verdict }
 import ./scoring { Analysis, Score }
@@ -75,6 +75,17 @@ pub fn assess(plate: Plate) -> Report {
   // A missing or excluded well has no score.
   claim every index, well in result.wells {
     if not is_usable(plate.wells[index]) { well.score is none }
+  }
+
+  // **A usable well's score is made from its own reading,** if the controls give a scale.
+  claim every index, well in result.wells {
+    if is_usable(plate.wells[index]) and well.reading is some(value) {
+      scoring.is_scored(
+        Measurement { position: well.position, role: well.role, value },
+        well.score,
+        plate.measurements(),
+      )
+    }
   }
 
   claim result.name == plate.name

@@ -149,3 +149,18 @@ test "a well that's left out is excluded even if it wasn't read, and has no scor
   expect report.named(:missing) == "A9 A10"
   expect report.scores() == "0 0 100 100 NA NA NA NA NA NA"
 }
+
+test "a sample loses the bias of its own row or column, and a control loses none" {
+  // Row B reads 20 too high and column 3 reads 10 too low. D3 and B5 are each alone in a line.
+  readings = """
+    0 0 -10 0 NA 100
+    0 20 10 20 75 100
+    0 0 -10 0 NA 100
+    0 NA 55 NA NA 100
+    """
+  report = assess_grid("NSSSSF ".repeat(4), readings)
+  expect report.wells[10].score == Score { percent: 55.0, correction: :row_only }
+  expect report.wells[20].score == Score { percent: 65.0, correction: :column_only }
+  expect report.wells[6].score == Score { percent: 0.0, correction: :uncorrected }
+  expect report.named(:promising) == "B5 D3"
+}

@@ -15,7 +15,56 @@ pub data Analysis { verdict: Verdict, z_prime: F64?, scores: Map<Position, Score
 // The readings that score 0 and 100.
 data Scale { no_effect: F64, full_effect: F64 }
 
+// **A usable well's score is made from its own reading,** by README.md's method. How much bias each
+// row and column has is left to `bias.estimate`, which is given just the samples.
+pub spec fn is_scored(well: Measurement, found: Score?, measurements: [Measurement]) -> Bool {
+  controls = controls_in(measurements)
+  if controls.no_effect.size == 0 or controls.full_effect.size == 0 { return found is none }
+  scale = Scale {
+    no_effect: stats.median(controls.no_effect),
+    full_effect: stats.median(controls.full_effect),
+  }
+
+  if scale.no_effect == scale.full_effect { return found is none }
+  samples = samples_on(scale, measurements)
+  bias.estimate(samples) returns _
+    and found is some(score)
+    and is_score_of(score, well, scale, bias.estimate(samples))
+}
+
+spec fn percent_on(scale: Scale, reading: F64) -> F64 {
+  100.0 * (reading - scale.no_effect) / (scale.full_effect - scale.no_effect)
+}
+
+spec fn samples_on(scale: Scale, measurements: [Measurement]) -> [Sample] {
+  measurements
+    .filter(each => each.role is :sample)
+    .map(each => Sample { position: each.position, score: percent_on(scale, each.value) })
+}
+
+// A control is just placed on the scale. A sample then loses the bias of its own row and column.
+spec fn is_score_of(score: Score, well: Measurement, scale: Scale, plate_bias: Bias) -> Bool {
+  row = if well.role is :sample { plate_bias.rows.get(well.position.row) } else { none }
+  column = if well.role is :sample { plate_bias.columns.get(well.position.column) } else { none }
+  var percent = percent_on(scale, well.value)
+  if row is some(effect) { percent -= effect }
+  if column is some(effect) { percent -= effect }
+  identical(score.percent, percent.round_to(2))
+    and (score.correction is :both | :row_only) == (row is not none)
+    and (score.correction is :both | :column_only) == (column is not none)
+}
+
 pub fn analyze(measurements: [Measurement], criteria: Criteria) -> Analysis {
+  claim if measurements.all_distinct(each => each.position) {
+    every each in measurements {
+      is_scored(each, result.scores.get(each.position), measurements)
+    }
+  }
+
+  claim every position, _ in result.scores {
+    any each in measurements { each.position == position }
+  }
+
   controls = controls_in(measurements)
   Analysis {
     verdict: quality.judge(controls, criteria),
@@ -45,13 +94,25 @@ fn Scale.percent_effect(self, reading: F64) -> F64 {
 }
 
 fn score_all(measurements: [Measurement], scale: Scale) -> Map<Position, Score> {
+  spec expected = samples_on(scale, measurements)
+  claim bias.estimate(expected) returns _
+  claim if measurements.all_distinct(each => each.position) {
+    every each in measurements {
+      result.get(each.position) is some(found)
+        and is_score_of(found, each, scale, bias.estimate(expected))
+    }
+  }
+
   // Controls tend to fill whole columns, so the polish would take their effect for bias.
   samples = measurements.filter(each => each.role is :sample).map(each => scale.sample(each))
+  prove identical(samples, expected)
   plate_bias = bias.estimate(samples)
   Map.of(measurements, each => (each.position, score(each, scale, plate_bias)))
 }
 
 fn score(measurement: Measurement, scale: Scale, plate_bias: Bias) -> Score {
+  claim is_score_of(result, measurement, scale, plate_bias)
+
   (percent, correction) = if measurement.role is :sample {
     plate_bias.remove_from(scale.sample(measurement))
   } else {
