@@ -22,15 +22,28 @@ pub type Correction = both | row_only | column_only | uncorrected
 // A row or a column, with its samples' indexes and the total that has been subtracted from each.
 data Line { number: Int, members: List<Int>, effect: F64 = 0.0 }
 
-pub fn estimate(samples: [Sample]) -> Bias {
+pub fn estimate(samples: [Sample], round_limit: Int = max_rounds) -> Bias {
+  // Just the rows and columns that have three samples or more are corrected.
+  claim every row: Int {
+    result.rows.has(row) == (samples.count(sample => sample.position.row == row) >= 3)
+  }
+
+  claim every column: Int {
+    result.columns.has(column) == (samples.count(sample => sample.position.column == column) >= 3)
+  }
+
   if samples.is_empty() { return Bias { rows: Map(), columns: Map() } }
 
   // Taking out the plate's level first puts the samples of a short line among all the others.
   level = stats.median(samples.map(sample => sample.score))
   var residuals = samples.map(sample => sample.score - level)
-  var rows = long_lines(samples.map(sample => Int(sample.position.row)))
-  var columns = long_lines(samples.map(sample => Int(sample.position.column)))
-  for _ in 0..max_rounds {
+  var rows = long_lines(samples, sample => sample.position.row)
+  var columns = long_lines(samples, sample => sample.position.column)
+  spec first_rows = rows
+  spec first_columns = columns
+  for _ in 0..round_limit {
+    invariant are_same_lines(rows, first_rows) and are_same_lines(columns, first_columns)
+
     row_change = subtract_medians(edit rows, edit residuals)
     column_change = subtract_medians(edit columns, edit residuals)
     if max(row_change, column_change) < settled_below { break }
@@ -39,18 +52,41 @@ pub fn estimate(samples: [Sample]) -> Bias {
   Bias { rows: centered_effects(rows), columns: centered_effects(columns) }
 }
 
-// Takes the number of each sample's line, and returns the lines that have enough samples.
-fn long_lines(numbers: [Int]) -> List<Line> {
+// Sorts the samples into lines, and returns the lines that have enough of them.
+fn long_lines(samples: [Sample], line_of: fn(Sample) -> Int) -> List<Line> {
+  claim every number: Int {
+    result.any(line => line.number == number)
+      == (samples.count(sample => line_of(sample) == number) >= 3)
+  }
+
   var lines = Map<Int, Line>()
-  for index, number in numbers {
+  for index, sample in samples {
+    invariant every key: Int {
+      if lines.get(key) is some(line) {
+        line.number == key
+          and line.members.size == samples[..index].count(each => line_of(each) == key)
+      } else {
+        samples[..index].count(each => line_of(each) == key) == 0
+      }
+    }
+
+    number = line_of(sample)
     lines.get_or_insert(number, Line { number, members: [] }).members.push(index)
   }
 
   lines.values().filter(line => line.members.size >= fewest_samples)
 }
 
+spec fn are_same_lines(a: [Line], b: [Line]) -> Bool {
+  a.size == b.size and every at, line in a {
+    line.number == b[at].number and line.members == b[at].members
+  }
+}
+
 // Returns the size of the largest median.
 fn subtract_medians(edit lines: [Line], edit residuals: [F64]) -> F64 {
+  claim are_same_lines(lines, old lines)
+
   var largest = 0.0
   for edit line in lines {
     median = stats.median(line.members.map(index => residuals[index]))
@@ -64,6 +100,10 @@ fn subtract_medians(edit lines: [Line], edit residuals: [F64]) -> F64 {
 
 // An effect that all lines share isn't bias. It's the samples' level against the controls.
 fn centered_effects(lines: [Line]) -> Map<Int, F64> {
+  claim every number: Int {
+    result.has(number) == lines.any(line => line.number == number)
+  }
+
   if lines.is_empty() { return Map() }
   typical = stats.median(lines.map(line => line.effect))
   Map.of(lines, line => (line.number, line.effect - typical))

@@ -1,5 +1,5 @@
 // Corrects a grid of scores, in which a dot is a gap.
-fn corrected(grid: [Str]) -> List<(F64, Correction)> {
+fn corrected(grid: [Str], round_limit: Int = max_rounds) -> List<(F64, Correction)> {
   var samples = List<Sample>()
   for row, line in grid {
     for column, word in line.words().list() {
@@ -9,7 +9,7 @@ fn corrected(grid: [Str]) -> List<(F64, Correction)> {
     }
   }
 
-  found = estimate(samples)
+  found = estimate(samples, round_limit)
   samples.map(sample => found.remove_from(sample))
 }
 
@@ -47,4 +47,42 @@ test "a well doesn't become active because its only neighbor is low" {
 
 test "an absurd score doesn't spread" {
   expect scores(["1e60 5 5", "5 5 5", "5 5 5"]) == "1e+60 5 5 5 5 5 5 5 5"
+}
+
+// Corrects a full grid of four rows and five columns, whose scores are listed row by row.
+fn corrected_grid(before: [Int], round_limit: Int = max_rounds) -> List<F64> {
+  grid = before.chunks(5).map(row => row.map(score => "{score}").join(" "))
+  corrected(grid.map(line => line[..]), round_limit).map(each => each.0)
+}
+
+// Whether the medians of such a grid's rows and columns agree, to the places that are reported.
+fn is_level(grid: [F64]) -> Bool {
+  rows = grid.chunks(5).map(row => stats.median(row))
+  columns = List.filled_by(5, column => stats.median(grid.chunks(5).map(row => row[column])))
+  (rows + columns).all(level => (level - rows[0]).abs() < 0.005)
+}
+
+test "however noisy the samples, a polish that settles leaves no line above another" (
+  noise: [i8; 20],
+) {
+  expect is_level(corrected_grid(noise.map(score => Int(score)), round_limit: 100_000))
+}
+
+// This one creeps by a quarter of a point in each round, and settles in round 109.
+test "a polish that hasn't settled stops after 100 rounds" {
+  slow = [-18, 0, 8, 0, 41, -49, 9, -23, -92, 10, 37, 55, 0, -13, 37, -59, 0, 0, -69, 0]
+  expect corrected_grid(slow) == corrected_grid(slow, round_limit: 100)
+  expect not is_level(corrected_grid(slow))
+  expect is_level(corrected_grid(slow, round_limit: 109))
+}
+
+test "however noisy the samples, the rows' bias doesn't change how they compare" (
+  noise: [i8; 20],
+  row_bias: [i16; 4],
+) {
+  plain = corrected_grid(noise.map(score => Int(score)))
+  biased = corrected_grid(List.filled_by(20, at => Int(noise[at]) + row_bias[at / 5]))
+  for at in 0..20 {
+    expect ((biased[at] - biased[0]) - (plain[at] - plain[0])).abs() < 0.005
+  }
 }
