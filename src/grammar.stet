@@ -1,10 +1,13 @@
-// Which lines are commands and what each one means, as README.md has it. The parser is proved
-// against this, so it's for claims alone, and mustn't share the parser's helpers or limits.
-import ./layout
+// The protocol as README.md has it: which lines are commands, what each one means, and how a reply
+// is written. The parser and the writer are proved against this, so it's for claims alone, and
+// mustn't share their helpers or limits.
+import ./layout { Layout }
 import ./plate { Reading }
 import ./position { Position }
 import ./protocol { Command }
 import ./quality { Criteria }
+import ./report { Report, WellResult }
+import ./session { Reply }
 
 pub spec fn is_command(words: [Str]) -> Bool {
   match words {
@@ -74,4 +77,48 @@ pub spec fn means_criteria(words: [Str], criteria: Criteria) -> Bool {
 pub spec fn value_of(words: [Str], key: Str) -> Str? {
   prefix = "{key}="
   words.first_where(word => word.starts_with(prefix))?.strip_prefix(prefix)
+}
+
+pub spec fn reply_text(reply: Reply) -> [u8] {
+  match reply {
+    :nothing => ""
+    :layout_set(sent) => layout_line(sent)
+    :criteria_set => "OK\n"
+    :report(report) => report_lines(report).join("")
+  }
+}
+
+pub spec fn layout_line(sent: Layout) -> [u8] {
+  sample = sent.roles.count(role => role == :sample)
+  no_effect = sent.roles.count(role => role == :no_effect)
+  full_effect = sent.roles.count(role => role == :full_effect)
+  unused = sent.roles.count(role => role == :unused)
+  "OK rows={sent.rows} columns={sent.columns} "
+    + "sample={sample} no_effect={no_effect} full_effect={full_effect} unused={unused}\n"
+}
+
+pub spec fn report_lines(report: Report) -> [[u8]] {
+  [plate_line(report)] + report.wells.map(well => well_line(well)) + ["END {report.name}\n".bytes]
+}
+
+pub spec fn plate_line(report: Report) -> [u8] {
+  verdict = match report.verdict {
+    :accepted => "accepted reason=none"
+    :too_few_controls => "rejected reason=too_few_controls"
+    :poor_separation => "rejected reason=poor_separation"
+    :reversed_controls => "rejected reason=reversed_controls"
+  }
+
+  z_prime = if report.z_prime is some(value) { "{value}" } else { "NA" }
+  promising = report.wells.count(well => well.status is :promising)
+  "PLATE {report.name} {verdict} z_prime={z_prime} "
+    + "wells={report.wells.size} promising={promising}\n"
+}
+
+pub spec fn well_line(well: WellResult) -> [u8] {
+  reading = if well.reading is some(value) { "{value}" } else { "NA" }
+  score = if well.score is some(found) { found.percent.to_fixed(2) } else { "NA" }
+  correction = if well.score is some(found) { found.correction.name } else { "NA" }
+  "WELL {well.position.name()} {well.role.name} {reading} "
+    + "{score} {correction} {well.status.name}\n"
 }

@@ -1,4 +1,5 @@
 // Writes the lines that a client is sent.
+import ./grammar
 import ./layout { Layout, Role }
 import ./refusal { Refusal }
 import ./report { Report, WellResult }
@@ -6,6 +7,9 @@ import ./scoring { score_places }
 import ./session { Reply }
 
 pub fn text(reply: Reply) -> Text {
+  // **The text says just what the reply does,** down to a report's verdict, counts and scores.
+  claim result == grammar.reply_text(reply)
+
   match reply {
     :nothing => ""
     :layout_set(layout) => layout_line(layout)
@@ -16,6 +20,8 @@ pub fn text(reply: Reply) -> Text {
 
 // The counts let the client check that the layout is the one that it meant.
 fn layout_line(layout: Layout) -> Text {
+  claim result == grammar.layout_line(layout)
+
   counts = Role.all.map(role => "{role.name}={layout.count(role)}").join(" ")
   "OK rows={layout.rows} columns={layout.columns} {counts}\n"
 }
@@ -28,10 +34,14 @@ fn report_lines(report: Report) -> List<Text> {
       and result[index + 1].ends_with(" {well.status.name}\n")
   }
 
+  claim result == grammar.report_lines(report)
+
   [header_line(report)] + report.wells.map(well => well_line(well)) + ["END {report.name}\n"]
 }
 
 fn header_line(report: Report) -> Text {
+  claim result == grammar.plate_line(report)
+
   verdict = if report.verdict is :accepted {
     "accepted reason=none"
   } else {
@@ -47,6 +57,8 @@ fn header_line(report: Report) -> Text {
 fn in_full(number: F64?) -> Text { number.map(value => "{value}") else "NA" }
 
 fn well_line(well: WellResult) -> Text {
+  claim result == grammar.well_line(well)
+
   reading = in_full(well.reading)
   score = well.score.map(value => "{value.percent.to_fixed(score_places)} {value.correction.name}")
     else "NA NA"
