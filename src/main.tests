@@ -154,3 +154,23 @@ test "a client that stalls in the middle of a line gets a minute" with scenarios
     expect send("a", "") == "ERROR idle nothing arrived for too long\n"
   })
 }
+
+test "a line that's refused partway through gives no report of what it did record" with scenarios {
+  with_server(() => {
+    _ = send("a", "LAYOUT NSF NSF\n{criteria}PLATE p\nREAD A1 0 90 100\nREAD B3 100\n")
+    reply = write_bytes("a", "READ B1 0 90 100\nEND\n", 1s)
+    expect reply.bytes() == "ERROR already_read line 6: a well is read once for each plate\n"
+    expect reply.is_closed()
+  })
+}
+
+test "the replies are the same wherever the stream is split" (cut: u8) with scenarios {
+  lines =
+    "LAYOUT NSF NSF\r\n{criteria}PLATE p\nREAD A1 0 75 100\r\nREAD B1 0 80 100\nEXCLUDE B2\nEND\n"
+  at = Int(cut) % lines.size
+  with_server(() => {
+    whole = send("a", lines)
+    expect whole.contains("WELL A2 sample 75 75.00 uncorrected promising\n")
+    expect send("b", lines[..at]) + send("b", lines[at..]) == whole
+  })
+}

@@ -2,6 +2,7 @@
 import net
 import tasks
 import server/listener
+import ./grammar
 import ./protocol
 import ./refusal { Refusal }
 import ./replies
@@ -19,6 +20,33 @@ pub const options: listener.Options = listener.Options {
 }
 
 pub fn handle_connection(edit connection: listener.Connection) {
+  // **Each line is carried out once, as it was read,** before the next is read, and in one session.
+  claim before protocol.parse(line) { last next_line returned read and read == line }
+  claim before Session.apply(_, command) {
+    last protocol.parse returned parsed and identical(parsed, command)
+  }
+
+  claim before next_line(_, _) { Session.apply.calls.size == next_line.calls.size }
+  claim Session.new.calls.size <= 1
+
+  // **Nothing is carried out after a refused line,** so no report lacks a reading or an exclusion.
+  claim before Session.apply(_, _) {
+    next_line never failed and protocol.parse never failed and Session.apply never failed
+  }
+
+  // Each reply is sent once, before the next line is read. All else that's sent is a refusal.
+  claim before listener.Connection.send(_, bytes) {
+    (last Session.apply returned reply and bytes == grammar.reply_text(reply))
+      or (last replies.refusal_line returned line and bytes == line)
+  }
+
+  claim before next_line(_, _) {
+    listener.Connection.send.calls.size
+      == Session.apply.calls.count(call => call.result is some(reply) and reply is not :nothing)
+  }
+
+  claim never uses network.io except [next_line, listener.Connection.send]
+
   var session = Session(), line_number = 0
   loop {
     connection.mark_idle()  // A shutdown doesn't wait for a connection that is between lines.
@@ -38,6 +66,11 @@ pub fn handle_connection(edit connection: listener.Connection) {
 }
 
 fn next_line(edit connection: listener.Connection, session: Session) -> List<u8> {
+  claim listener.Connection.read_line.calls.size == 1
+  claim if succeeds {
+    last listener.Connection.read_line returned line and line == result
+  }
+
   connection.read_line(max_line_size) catch reason {
     if reason is :too_long { fail Refusal.too_long }
 
