@@ -59,8 +59,14 @@ fn long_lines(samples: [Sample], line_of: fn(Sample) -> Int) -> List<Line> {
       == (samples.count(sample => line_of(sample) == number) >= 3)
   }
 
+  claim every line in result { line.is_within(samples.size) }
+
   var lines = Map<Int, Line>()
   for index, sample in samples {
+    invariant every _, line in lines {
+      every member in line.members { 0 <= member < index }
+    }
+
     invariant every key: Int {
       if lines.get(key) is some(line) {
         line.number == key
@@ -77,6 +83,10 @@ fn long_lines(samples: [Sample], line_of: fn(Sample) -> Int) -> List<Line> {
   lines.values().filter(line => line.members.size >= fewest_samples)
 }
 
+fn Line.is_within(self, sample_count: Int) -> Bool {
+  @members.size >= 1 and @members.all(index => 0 <= index < sample_count)
+}
+
 spec fn are_same_lines(a: [Line], b: [Line]) -> Bool {
   a.size == b.size and every at, line in a {
     line.number == b[at].number and line.members == b[at].members
@@ -85,6 +95,8 @@ spec fn are_same_lines(a: [Line], b: [Line]) -> Bool {
 
 // Returns the size of the largest median.
 fn subtract_medians(edit lines: [Line], edit residuals: [F64]) -> F64 {
+  require every line in lines { line.is_within(residuals.size) }
+
   claim are_same_lines(lines, old lines)
 
   var largest = 0.0

@@ -1,6 +1,9 @@
 // assay --listen HOST:PORT
 //
 // Scores laboratory plates against their controls. README.md describes the protocol.
+// No input can make an index, a sum or a conversion panic.
+must only panic explicitly
+
 import cli
 import cores
 import net

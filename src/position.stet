@@ -25,7 +25,11 @@ pub fn Position.name(self) -> Text {
   "{prefix}{letter(@row % 26)}{@column + 1}"
 }
 
-fn letter(index: Int) -> Text { "{Char(u8(index + 'A'))}" }
+fn letter(index: Int) -> Text {
+  require 0 <= index < 26
+
+  "{Char(u8(index + 'A'))}"
+}
 
 const capitals = ascii_set_where(c => c is 'A'..='Z')
 

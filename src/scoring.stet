@@ -26,10 +26,8 @@ pub spec fn is_scored(well: Measurement, found: Score?, measurements: [Measureme
   }
 
   if scale.no_effect == scale.full_effect { return found is none }
-  samples = samples_on(scale, measurements)
-  bias.estimate(samples) returns _
-    and found is some(score)
-    and is_score_of(score, well, scale, bias.estimate(samples))
+  plate_bias = bias.estimate(samples_on(scale, measurements))
+  found is some(score) and is_score_of(score, well, scale, plate_bias)
 }
 
 spec fn percent_on(scale: Scale, reading: F64) -> F64 {
@@ -95,7 +93,6 @@ fn Scale.percent_effect(self, reading: F64) -> F64 {
 
 fn score_all(measurements: [Measurement], scale: Scale) -> Map<Position, Score> {
   spec expected = samples_on(scale, measurements)
-  claim bias.estimate(expected) returns _
   claim if measurements.all_distinct(each => each.position) {
     every each in measurements {
       result.get(each.position) is some(found)
