@@ -9,7 +9,6 @@ from statistics import mean, median, stdev
 ROWS = [a + b for a in ["", "A", "B"] for b in "ABCDEFGHIJKLMNOPQRSTUVWXYZ"]
 ROLES = {"S": "sample", "N": "no_effect", "F": "full_effect", "X": "unused"}
 CORRECTIONS = [["uncorrected", "column_only"], ["row_only", "both"]]
-MIN_CONTROLS, MIN_Z_PRIME, MIN_SCORE = 3, 0.4, 50
 
 
 def make_layout(rng, rows, columns):
@@ -60,17 +59,17 @@ def polish(scores):
     return [{key: axis[key] - median(axis.values()) for key in axis} for axis in effects]
 
 
-def model(layout, usable, direction):
+def model(layout, usable, criteria):
     """Returns the reason for rejecting the plate, its Z', and each score with its correction."""
     low, high = ([usable[well] for well in usable if layout[well] == kind] for kind in "NF")
     z_prime = None
     if min(len(low), len(high)) >= 2:
         z_prime = 1 - 3 * (stdev(low) + stdev(high)) / abs(mean(high) - mean(low))
-    if min(len(low), len(high)) < MIN_CONTROLS:
+    if min(len(low), len(high)) < criteria["min_controls"]:
         reason = "too_few_controls"
-    elif z_prime < MIN_Z_PRIME:
+    elif z_prime < criteria["min_z_prime"]:
         reason = "poor_separation"
-    elif (mean(high) > mean(low)) != (direction == "higher"):
+    elif (mean(high) > mean(low)) != (criteria["full_effect"] == "higher"):
         reason = "reversed_controls"
     else:
         reason = "none"
@@ -92,26 +91,52 @@ def name(well):
     return f"{ROWS[well[0]]}{well[1] + 1}"
 
 
+def read_lines(rng, layout, readings):
+    """Cuts each row into runs of wells. A missing well is sent as NA, or else never sent."""
+    lines, next_well = [], None
+    cuts = rng.choice([0, 0.3, 1])
+    for well in layout:
+        if well not in readings and rng.random() < 0.5:
+            continue
+        if well != next_well or rng.random() < cuts:
+            lines.append(f"READ {name(well)}")
+        lines[-1] += f" {readings.get(well, 'NA')}"
+        next_well = well[0], well[1] + 1
+    return lines
+
+
+def exclude_lines(rng, excluded):
+    """Names the wells several to a line, and some of them twice."""
+    names = [name(well) for well in sorted(excluded) for _ in range(rng.choice([1, 1, 2]))]
+    rng.shuffle(names)
+    width = rng.choice([1, 2, 50])
+    return [f"EXCLUDE {' '.join(names[at : at + width])}" for at in range(0, len(names), width)]
+
+
 def check_plate(stream, rng, rows, columns):
     layout = make_layout(rng, rows, columns)
     window = rng.choice([1, -1]) * 10 ** rng.uniform(-9, 9)
-    direction = "higher" if (window > 0) == (rng.random() < 0.9) else "lower"
+    criteria = {
+        "full_effect": "higher" if (window > 0) == (rng.random() < 0.9) else "lower",
+        "min_controls": rng.choice([2, 3, 3, 8]),
+        "min_z_prime": rng.choice([0, 0.4, 0.4, 0.8]),
+        "min_score": rng.choice([-1.5, 0, 50, 50, 90]),
+    }
     readings = make_readings(rng, layout, window)
     excluded = {well for well in layout if rng.random() < 0.04}
     readings.update({well: 1e25 for well in excluded if rng.random() < 0.5})
     usable = {w: v for w, v in readings.items() if w not in excluded and layout[w] != "X"}
 
-    body = [f"READ {name(well)} {value!r}" for well, value in readings.items()]
-    body += [f"EXCLUDE {name(well)}" for well in excluded]
+    body = read_lines(rng, layout, readings) + exclude_lines(rng, excluded)
     rng.shuffle(body)
     words = ["".join(layout[row, column] for column in range(columns)) for row in range(rows)]
-    criteria = f"min_controls={MIN_CONTROLS} min_z_prime={MIN_Z_PRIME} min_score={MIN_SCORE}"
-    head = [f"LAYOUT {' '.join(words)}", f"CRITERIA full_effect={direction} {criteria}", "PLATE p"]
+    settings = rng.sample([f"{key}={value}" for key, value in criteria.items()], 4)
+    head = [f"LAYOUT {' '.join(words)}", f"CRITERIA {' '.join(settings)}", "PLATE p"]
     stream.write("\n".join(head + body + ["END\n"]))
     stream.flush()
     assert stream.readline().startswith("OK rows=") and stream.readline() == "OK\n"
 
-    reason, z_prime, scores = model(layout, usable, direction)
+    reason, z_prime, scores = model(layout, usable, criteria)
     _, _, verdict, *fields = stream.readline().split()
     header = dict(field.split("=") for field in fields)
     assert (verdict, header["reason"]) == ("accepted" if reason == "none" else "rejected", reason)
@@ -134,7 +159,7 @@ def check_plate(stream, rng, rows, columns):
         elif reason != "none":
             expected = "unreliable"
         else:
-            expected = "promising" if float(score) >= MIN_SCORE else "inactive"
+            expected = "promising" if float(score) >= criteria["min_score"] else "inactive"
         assert status == expected, line
         promising += status == "promising"
     assert stream.readline() == "END p\n"
