@@ -130,6 +130,21 @@ spec fn usable_readings(wells: [Well], role: Role) -> [F64] {
   })
 }
 
+// The scale and the polish are given each usable well once, with its own position, role and
+// reading.
+pub proof fn scores_the_usable_wells(plate: Plate) {
+  claim identical(
+    plate.measurements(),
+    plate.wells.filter_map(well => {
+      if is_usable(well) and well.entry is :reads(value) {
+        Measurement { position: well.position, role: well.role, value }
+      } else {
+        none
+      }
+    }),
+  )
+}
+
 // The test is given every usable control, as its own kind, and nothing else.
 pub proof fn tests_the_usable_controls(plate: Plate) {
   spec controls = scoring.controls_in(plate.measurements())
