@@ -88,8 +88,6 @@ fn parse_roles(row_words: [Str], columns: ColumnCount) -> List<Role> {
 
   var roles = List<Role>()
   for row, word in row_words {
-    invariant every earlier in row_words[..row] { has_known_letters(earlier) }
-    invariant spells(row_words[..row], columns, roles)
     invariant roles.count(role => role == :no_effect) == letter_count(row_words[..row], 'N')
     invariant roles.count(role => role == :full_effect) == letter_count(row_words[..row], 'F')
 

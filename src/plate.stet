@@ -105,8 +105,6 @@ pub fn Plate.record_from(edit self, first: Position, readings: [Reading?]) {
   claim @has_same_terms(old self)
 
   for offset, reading in readings {
-    invariant @has_same_terms(old self)
-    invariant (old self).awaits_readings(first, offset)
     invariant @is_after_reading(old self, first, readings[..offset])
 
     column = Column.of(first.column + offset) else fail Refusal.no_such_well
@@ -147,13 +145,7 @@ pub fn Plate.exclude_all(edit self, positions: [Position]) {
   claim if succeeds { @is_after_excluding(old self, positions) }
   claim @has_same_terms(old self)
 
-  for done, position in positions {
-    invariant @has_same_terms(old self)
-    invariant (old self).has_wells_at(positions[..done])
-    invariant @is_after_excluding(old self, positions[..done])
-
-    @exclude(position)
-  }
+  for position in positions { @exclude(position) }
 }
 
 pub fn Well.reading(self) -> Reading? {

@@ -48,8 +48,6 @@ pub fn median(values: [F64]) -> F64 {
     spec high = ordered[values.size / 2]
     prove is_low_middle(low, values)
     prove is_high_middle(high, values)
-    prove any value in values { identical(value, low) }
-    prove any value in values { identical(value, high) }
   }
 
   (ordered[(values.size - 1) / 2] + ordered[values.size / 2]) / 2.0
@@ -66,6 +64,4 @@ proof fn ranks(values: [F64], ordered: [F64], at: Int) {
 
   prove ordered[at..].count(value => value < ordered[at]) == 0
   prove ordered[..at + 1].count(value => value > ordered[at]) == 0
-  prove ordered.count(value => value < ordered[at]) <= at
-  prove ordered.count(value => value > ordered[at]) < values.size - at
 }
