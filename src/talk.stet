@@ -34,10 +34,12 @@ pub fn handle_connection(edit connection: listener.Connection) {
     next_line never failed and protocol.parse never failed and Session.apply never failed
   }
 
-  // Each reply is sent once, before the next line is read. All else that's sent is a refusal.
+  // Each reply is sent once, before the next line is read. Only a refused line gets other text.
   claim before listener.Connection.send(_, bytes) {
     (last Session.apply returned reply and bytes == grammar.reply_text(reply))
-      or (last replies.refusal_line returned line and bytes == line)
+      or ((next_line failed _ or protocol.parse failed _ or Session.apply failed _)
+        and last replies.refusal_line returned line
+        and bytes == line)
   }
 
   claim before next_line(_, _) {
