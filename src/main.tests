@@ -174,3 +174,25 @@ test "the replies are the same wherever the stream is split" (cut: u8) with scen
     expect send("b", lines[..at]) + send("b", lines[at..]) == whole
   })
 }
+
+fn serve_one_client() -> u8 {
+  has_listened = listener.serve(
+    "127.0.0.1",
+    8090,
+    listener.Options { ..talk.options, max_connections: 1 },
+    port => Console.line("listening on 127.0.0.1:{port}"),
+    connection => talk.handle_connection(edit connection),
+    talk.send_goodbye,
+  )
+  if has_listened { 0 } else { 1 }
+}
+
+test "a full server turns a newcomer away, and keeps the open plate" with scenarios {
+  scenarios.run(serve_one_client, () => {
+    _ = send("a", "LAYOUT NF NF\n{criteria}PLATE p\nREAD A1 1 9\n")
+    wait(10m)
+    expect write_bytes("b", "LAYOUT NF NF\n", 30s).bytes()
+      == "ERROR full the server has no room, so try again later\n"
+    expect send("a", "READ B1 1 9\nEND\n").starts_with("PLATE p accepted ")
+  })
+}
