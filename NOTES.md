@@ -17,6 +17,9 @@ SPEC.md is a short brief, so these were decided here. The owner may want them ot
 - **Can leaving a well out change other scores?** Its absence can, since each median is taken over
   the wells that remain. "Never influence" is taken to mean that the others are scored as if the
   well weren't on the plate.
+- **Should a polish that hasn't settled be flagged?** It isn't. Of made-up plates with a noise of 10
+  points, about 4% of those with 384 wells reached the limit of 100 rounds. Going on would have
+  moved a score by under 0.1 points, which matters only to a well that close to the minimum.
 
 ## Rules that must always hold
 
@@ -27,7 +30,9 @@ SPEC.md is a short brief, so these were decided here. The owner may want them ot
    the agreed minimum.
 5. A plate is judged by the layout and the test that were agreed when it began, and by its own
    readings alone.
-6. A reading is never silently dropped or replaced.
+6. A reading is never silently dropped or replaced, and nor is an exclusion.
+7. A well's score is made from its own reading, and a missing or excluded well has none.
+8. A valid command is taken, and nothing is carried out after a refused line.
 
 ## Other rules
 

@@ -82,10 +82,10 @@ Only usable wells take part: those that were read, and are neither excluded nor 
    at least the minimum, and full effect lies on the agreed side.
 2. **The scale.** A well scores 0 at the median of N, and 100 at the median of F. If there's no such
    scale, the plate is rejected and has no scores.
-3. **The bias.** Row and column medians are subtracted from the samples until they settle (Tukey's
-   median polish). Each sample's score then loses the amount by which its row and its column differ
-   from the median row and column. Controls aren't corrected, and nor is a row or a column with
-   fewer than three usable samples.
+3. **The bias.** Row and column medians are subtracted from the samples until they settle, or for
+   100 rounds (Tukey's median polish). Each sample's score then loses the amount by which its row
+   and its column differ from the median row and column. Controls aren't corrected, and nor is a row
+   or a column with fewer than three usable samples.
 4. **The result.** Scores are rounded to two places. A sample on an accepted plate is promising if
    its score is at least the minimum.
 
@@ -94,25 +94,61 @@ active, as in a dose series, their effect is taken for bias.
 
 ## What's proved, and what's tested
 
-Proved, for every report that's made:
+The proofs follow a line from when it's read to when its reply is handed to the connection. They
+cover every call that finishes, and suppose that Stet's libraries do what they claim.
+src/grammar.stet is the protocol that they go by.
 
-- A plate is accepted exactly when its usable controls pass the agreed test, and a plate that fails
-  has no promising well. The arithmetic of Z′ and of the means is only tested.
-- On an accepted plate, the promising wells are exactly the usable samples whose scores reach the
-  minimum.
-- Missing and excluded wells influence nothing. Two plates with the same usable wells and criteria
-  get the same verdict and Z′, and the same result for each of those wells.
-- A report has every well of the layout exactly once, with its own position, role and reading. Each
-  gets one line, which gives that position's name and that well's status.
-- Recording a reading changes only its own well, and a second one for that well is refused. An
-  exclusion changes no reading.
+### Proved
+
+What's sent:
+
+- A line is taken exactly when it's a well-formed command that's allowed at that point.
+- `LAYOUT` and `CRITERIA` put in force what was sent, and each letter gives the role of the well in
+  its place. A well's name means that well and no other.
+- A `READ` that's taken puts each value in its own well, and is refused if any of those wells has
+  been read. An `EXCLUDE` that's taken leaves out every well that it names, and changes no reading.
+  Neither touches another well, and no other command changes an open plate's wells.
 - A plate begins empty, and its layout and criteria can't change while it's open. `END` reports the
   open plate and closes it.
+- A connection carries out each line once and in order, and none after a refused one. A refused line
+  may have been partly recorded, but that plate is never reported.
 
-Checked at run time: each usable sample on an accepted plate has a score.
+What's reported:
 
-Only tested: the values of the scores, parsing, which wells a `READ` or `EXCLUDE` line is applied to,
-that no two wells share a name (all 6,144 are tried), the rest of the reply's text, and the handling
-of connections. test/reference.py compares some 400 made-up plates with a plain model, and
-test/load.py streams the largest plates from 16 clients at once. A plate of 6,144 wells takes about
-15 ms.
+- A plate is accepted exactly when its usable controls pass the agreed test, and a plate that fails
+  has no promising well. Its Z′ and its reason follow the method above, in 64-bit floats. The claims
+  have their own copy of the formula, which shares only the library's sum with the code.
+- On an accepted plate, the promising wells are exactly the usable samples whose scores reach the
+  minimum. Each other status is given just when the protocol says.
+- Missing and excluded wells have no score, and influence nothing. Two plates with the same usable
+  wells and criteria get the same verdict and Z′, and the same result for each of those wells.
+- A usable well has a score exactly when the controls give a scale. The score is its own reading on
+  that scale, less the bias that was found for its own row and column if it's a sample, rounded to
+  two places. Just the rows and columns with three usable samples or more are corrected. **How much
+  bias they have is only tested.**
+- The median of any list of numbers is halfway between its middle values.
+- A report has every well of the layout exactly once, with its own position, role and reading.
+- The text of a reply gives just what was worked out: the `PLATE` line's name, verdict, reason, Z′
+  and counts, every field of each `WELL` line, and the counts after `LAYOUT`.
+
+No index, conversion or sum of whole numbers in this program's code can panic, short of a count
+that passes 2^63.
+
+### Checked at run time
+
+Each usable sample on an accepted plate has a score, which is to say that controls that pass give a
+scale. If they didn't, that connection would end with no report.
+
+### Only tested
+
+- **The size of the bias.** test/reference.py compares some 400 made-up plates with a plain model.
+  Other tests plant a bias, or check that a polish that settles leaves every row and column level.
+- **That rounding does no harm.** Z′ is compared with whole-number arithmetic. Controls that are a
+  last digit apart are tried for a scale that runs the agreed way.
+- **How words are written.** That covers the names of roles, statuses and corrections, that a column
+  has no leading zero, that a written reading reads back as the same number, and that a written
+  score agrees with its well's status.
+- **Which error a refused line gets,** and its line number.
+- **The connection itself:** cutting the stream into lines, the limits on time, a line's size and
+  the number of clients, shutdown, and that clients don't affect each other's reports. test/load.py
+  streams the largest plates from 16 clients at once. A plate of 6,144 wells takes about 15 ms.
