@@ -111,7 +111,8 @@ What's sent:
 - A plate begins empty, and its layout and criteria can't change while it's open. `END` reports the
   open plate and closes it.
 - A connection carries out each line once and in order, and none after a refused one. A refused line
-  may have been partly recorded, but that plate is never reported.
+  may have been partly recorded, but that plate is never reported. Unless the connection fails, each
+  reply is sent once, and a refused line gets an error.
 
 What's reported:
 

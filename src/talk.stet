@@ -47,6 +47,11 @@ pub fn handle_connection(edit connection: listener.Connection) {
       == Session.apply.calls.count(call => call.result is some(reply) and reply is not :nothing)
   }
 
+  // Unless the connection itself fails, it ends only when the client has been sent a refusal.
+  claim if succeeds {
+    last replies.refusal_line returned line and listener.Connection.send(bytes: line) returned _
+  }
+
   claim never uses network.io except [next_line, listener.Connection.send]
 
   var session = Session(), line_number = 0
