@@ -105,6 +105,7 @@ pub fn Plate.record_from(edit self, first: Position, readings: [Reading?]) {
   claim @has_same_terms(old self)
 
   for offset, reading in readings {
+    // The readings so far are each in their own well.
     invariant @is_after_reading(old self, first, readings[..offset])
 
     column = Column.of(first.column + offset) else fail Refusal.no_such_well

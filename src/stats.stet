@@ -62,6 +62,9 @@ proof fn ranks(values: [F64], ordered: [F64], at: Int) {
   claim values.count(value => value < ordered[at]) <= at
   claim values.count(value => value > ordered[at]) < values.size - at
 
+  // Nothing from `at` onward is below it.
   prove ordered[at..].count(value => value < ordered[at]) == 0
+
+  // Nothing up to `at` is above it.
   prove ordered[..at + 1].count(value => value > ordered[at]) == 0
 }
