@@ -1,6 +1,7 @@
 #!/usr/bin/env python3
 """Checks that example/send.py exits with 0 only if every plate got its whole report."""
 import os
+import socket
 import subprocess
 import sys
 from pathlib import Path
@@ -14,6 +15,45 @@ AGREED = b"LAYOUT NF NF\nCRITERIA full_effect=higher min_controls=2 min_z_prime=
 def start_client(port):
     command = [sys.executable, EXAMPLE / "send.py", "127.0.0.1", str(port)]
     return subprocess.Popen(command, stdin=PIPE, stdout=PIPE, stderr=PIPE, bufsize=0)
+
+
+def run_client(commands):
+    """Returns the exit code, and what was printed."""
+    with start_client(PORT) as client:
+        printed, _ = client.communicate(commands, timeout=30)
+        return client.returncode, printed
+
+
+def replay_to_client(commands, reply):
+    """The same, against a server that takes every command, sends that reply and hangs up."""
+    with socket.create_server(("127.0.0.1", 0)) as listener:
+        listener.settimeout(30)
+        with start_client(listener.getsockname()[1]) as client:
+            client.stdin.write(commands)
+            client.stdin.close()
+            with listener.accept()[0] as peer, peer.makefile("rb") as received:
+                assert received.read() == commands
+                peer.sendall(reply)
+            return client.wait(30), client.stdout.read()
+
+
+def check_whole_runs():
+    code, printed = run_client((EXAMPLE / "plate.txt").read_bytes())
+    assert code == 0 and b"WELL C3 sample 280 78.33 both promising\n" in printed
+    assert run_client(b"") == (0, b"")
+    assert run_client(b"END\n") == (1, b"ERROR no_plate line 1: send PLATE first\n")
+
+
+def check_cut_replies():
+    """Cuts a real reply at the start of each line, and a byte or two to either side."""
+    commands = AGREED + "PLATE END\nEND\n\n LAYOUT NNFF\r\n\tPLATE é\n END\r\n".encode()
+    code, reply = run_client(commands)
+    assert code == 0 and reply.endswith("END é\n".encode())
+    assert replay_to_client(commands, reply) == (0, reply)
+
+    cuts = [at for at in range(len(reply)) if at == 0 or b"\n" in reply[max(at - 2, 0) : at + 2]]
+    unnoticed = [at for at in cuts if replay_to_client(commands, reply[:at]) != (1, reply[:at])]
+    assert not unnoticed, f"{len(unnoticed)} of {len(cuts)} cuts were mishandled: {unnoticed}"
 
 
 def check_killed_server(server):
@@ -31,6 +71,8 @@ def main():
     with subprocess.Popen(command, stdout=PIPE) as server:
         try:
             server.stdout.readline()
+            check_whole_runs()
+            check_cut_replies()
             check_killed_server(server)
         finally:
             server.terminate()
