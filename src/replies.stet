@@ -66,5 +66,8 @@ fn well_line(well: WellResult) -> Text {
 }
 
 pub fn refusal_line(refusal: Refusal, line_number: Int) -> Text {
+  // A client can't take a refusal for any other reply.
+  claim result.starts_with("ERROR {refusal.name} ") and result.ends_with("\n")
+
   "ERROR {refusal.name} line {line_number}: {refusal.advice}\n"
 }
