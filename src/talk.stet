@@ -52,7 +52,9 @@ pub fn handle_connection(edit connection: listener.Connection) {
     last replies.refusal_line returned line and listener.Connection.send(bytes: line) returned _
   }
 
-  claim never uses network.io except [next_line, listener.Connection.send]
+  // No input is passed over, and nothing else is written.
+  claim never uses network.io except [listener.Connection.read_line, listener.Connection.send]
+  claim never uses listener.Connection.skip except [listener.Connection.read_line]
 
   var session = Session(), line_number = 0
   loop {
@@ -73,7 +75,10 @@ pub fn handle_connection(edit connection: listener.Connection) {
 }
 
 fn next_line(edit connection: listener.Connection, session: Session) -> List<u8> {
+  // Each line that fits README.md's limit is handed on as it came.
   claim listener.Connection.read_line.calls.size == 1
+  claim before listener.Connection.read_line(_, limit) { limit == 16_384 }
+  claim if fails { listener.Connection.read_line failed _ }
   claim if succeeds {
     last listener.Connection.read_line returned line and line == result
   }
