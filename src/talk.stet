@@ -50,6 +50,8 @@ pub fn handle_connection(edit connection: listener.Connection) {
   // Unless the connection itself fails, it ends only when the client has been sent a refusal.
   claim if succeeds {
     last replies.refusal_line returned line and listener.Connection.send(bytes: line) returned _
+  } else {
+    next_line failed listener.EndReason(_) or listener.Connection.send failed _
   }
 
   // No input is passed over, and nothing else is written.
@@ -81,6 +83,12 @@ fn next_line(edit connection: listener.Connection, session: Session) -> List<u8>
   claim if fails { listener.Connection.read_line failed _ }
   claim if succeeds {
     last listener.Connection.read_line returned line and line == result
+  }
+
+  // A line that's too long is refused, and so is input that ends with a plate open.
+  claim if listener.Connection.read_line failed :too_long { fails Refusal(:too_long) }
+  claim if listener.Connection.read_line failed :closed and session.has_open_plate() {
+    fails Refusal(:unfinished)
   }
 
   connection.read_line(max_line_size) catch reason {
