@@ -6,7 +6,8 @@ import ./quality { Criteria }
 import ./refusal { Refusal }
 import ./report { Report }
 
-pub type Session { layout: Layout? = none, criteria: Criteria? = none, plate: Plate? = none }
+// It can't be copied, so a command can't be undone, or lost on a copy.
+pub unique type Session { layout: Layout? = none, criteria: Criteria? = none, plate: Plate? = none }
   // **A plate is judged by the layout and the test that were agreed when it began.**
   claim if @plate is some(open) {
     @layout == open.layout and @criteria is some(agreed) and identical(agreed, open.criteria)
