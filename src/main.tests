@@ -196,3 +196,36 @@ test "a full server turns a newcomer away, and keeps the open plate" with scenar
     expect send("a", "READ B1 1 9\nEND\n").starts_with("PLATE p accepted ")
   })
 }
+
+// This plate's report is more than the network will hold for a client that isn't reading.
+const largest_plate: Text = "LAYOUT {"N{"S".repeat(94)}F ".repeat(64)}\n{criteria}PLATE p\nEND\n"
+
+test "a client that stops reading gets a minute, and holds up nobody else" with scenarios {
+  pause = each(50s, 70s)
+  with_server(() => {
+    whole = send("reader", largest_plate)
+    expect whole.ends_with("END p\n")
+    start = write_bytes("stalled", largest_plate, 0s).bytes().utf8_lossy()
+    expect send("reader", largest_plate) == whole
+    wait(pause)
+    rest = write_bytes("stalled", "", 1s)
+    received = start + rest.bytes().utf8_lossy()
+    if pause < 60s {
+      expect received == whole and not rest.is_closed()
+    } else {
+      expect whole.starts_with(received) and not received.contains("END p") and rest.is_closed()
+    }
+  })
+}
+
+test "a shutdown gives up on a client that has stopped reading" with scenarios {
+  with_server(() => {
+    _ = write_bytes("stalled", largest_plate, 0s)
+    wait(1s)
+    since = checkpoint()
+    send_sigterm()
+    expect since.exit_codes() == [0]
+    expect checkpoint().at - since.at <= 4000
+    expect not send("stalled", "").contains("END p")
+  })
+}
