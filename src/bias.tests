@@ -86,3 +86,22 @@ test "however noisy the samples, the rows' bias doesn't change how they compare"
     expect ((biased[at] - biased[0]) - (plain[at] - plain[0])).abs() < 0.005
   }
 }
+
+test "with gaps, a score can be far from where more rounds would take it" {
+  grid = ["6 95 7 24 111", "-28 67 45 2 .", "-20 14 2 . 13", ". 32 3 13 13"]
+  expect corrected(grid)[9].0.round_to(2) == 25.89
+  expect corrected(grid, round_limit: 1000)[9].0.round_to(2) == 52.5
+}
+
+// Only the columns are biased, but the gaps put the rows' medians on either side of the step.
+test "with gaps, a polish can settle and leave bias behind" {
+  grid = [
+    ". 0 0 40 40 40",
+    "0 . 0 40 40 40",
+    "0 0 . 40 40 40",
+    "0 0 0 . 40 40",
+    "0 0 0 40 . 40",
+    "0 0 0 40 40 .",
+  ]
+  expect scores(grid) == ("-20 -20 20 20 20 ".repeat(3) + "20 20 20 60 60 ".repeat(3)).trim()
+}

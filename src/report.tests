@@ -164,3 +164,20 @@ test "a sample loses the bias of its own row or column, and a control loses none
   expect report.wells[6].score == Score { percent: 0.0, correction: :uncorrected }
   expect report.named(:promising) == "B5 D3"
 }
+
+// NOTES.md asks whether this level should be kept.
+test "every sample is moved to the median column's level, even one that read as no effect" {
+  (high_columns, level) = each((4, 0.0), (5, 50.0), (6, 100.0))
+  readings = standard_readings((_, column) => if 1 <= column <= high_columns { 100 } else { 0 })
+  for well in assess_grid(standard_roles, readings).wells.filter(well => well.role is :sample) {
+    expect well.score?.percent == level
+    expect (well.status is :promising) == (high_columns >= 5)
+  }
+}
+
+test "a bias in a column of controls moves every sample's score" {
+  readings = standard_readings((_, column) => if column == 0 { -25 } else { 0 })
+  for well in assess_grid(standard_roles, readings).wells.filter(well => well.role is :sample) {
+    expect well.score?.percent == 20.0
+  }
+}
