@@ -4,6 +4,11 @@
 
 SPEC.md is a short brief, so these were decided here. The owner may want them otherwise.
 
+- **Should the samples' overall level be kept?** It is, so a plate of nothing but active compounds
+  keeps them all. But a well that reads as no effect can then be promising: if 5 of 10 sample columns
+  read as full effect, all 80 samples score 50. A bias in the controls' own columns moves every
+  score, too. The alternative, as in a B-score, is to subtract that level. Then an inactive sample
+  would score about 0 on such plates, but so would every sample on a plate that's all active.
 - **What is "the agreed test"?** The Z′ factor of the controls as they were read, against a minimum
   that the client states before the plate begins. The client also states how many controls of each
   kind must be usable, and whether full effect reads higher or lower. Z′ alone would pass a plate
@@ -17,9 +22,11 @@ SPEC.md is a short brief, so these were decided here. The owner may want them ot
 - **Can leaving a well out change other scores?** Its absence can, since each median is taken over
   the wells that remain. "Never influence" is taken to mean that the others are scored as if the
   well weren't on the plate.
-- **Should a polish that hasn't settled be flagged?** It isn't. Of made-up plates with a noise of 10
-  points, about 4% of those with 384 wells reached the limit of 100 rounds. Going on would have
-  moved a score by under 0.1 points, which matters only to a well that close to the minimum.
+- **Should a polish that hasn't settled be flagged?** It isn't. Of made-up 96-well plates with a
+  noise of 10 points and 5% of samples missing, 2% reach the limit of 100 rounds. Going on would move
+  a score by over a point on 1 plate in 400, by as much as 7, and change the promising wells on 1 in
+  6,000. On smaller or sparser plates it can be over 20 points. The settled scores are no nearer to
+  the planted effects, so the limit stays. A flag would be a new field in the `PLATE` line.
 
 ## Rules that must always hold
 

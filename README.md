@@ -68,10 +68,14 @@ A report is a `PLATE` line, a `WELL` line for each well in row order, and an `EN
 **Any error closes the connection,** so that no plate is scored from input that was only partly
 understood. The last line is `ERROR code` and an explanation, which gives the number of a refused
 line. Reports that came before it stand. Connect again, and resend from the layout on. The server
-also hangs up after an hour of silence, or a minute in the middle of a line, and when it shuts down.
+also hangs up after an hour of silence, or a minute of it within a line, and when it shuts down.
+
+**A report is whole only once its `END` line has arrived.** If the server is killed, or gives up on
+a client that's behind with its reading, a reply can stop anywhere, with no `ERROR` line.
+example/send.py exits with 0 only if every reply came back whole.
 
 Read the replies while you send, as example/send.py does. A client that leaves a few megabytes
-unread is made to wait, and is dropped after a minute.
+unread is made to wait, and is dropped after a minute, or within four seconds of a shutdown.
 
 ## The method
 
@@ -90,7 +94,10 @@ Only usable wells take part: those that were read, and are neither excluded nor 
    its score is at least the minimum.
 
 Median polish supposes that most samples in each row and column are inactive. If half or more are
-active, as in a dose series, their effect is taken for bias.
+active, as in a dose series, their effect is taken for bias. **If half or more of the rows or columns
+read as active, the others are raised toward them,** so a well that read as no effect can be
+promising. With only two columns of samples, one is enough. And on a plate with many gaps, the polish
+can occasionally leave 20 points of bias or more behind. The report flags none of these.
 
 ## What's proved, and what's tested
 
@@ -102,7 +109,8 @@ src/grammar.stet is the protocol that they go by.
 
 What's sent:
 
-- A line is taken exactly when it's a well-formed command that's allowed at that point.
+- A line is taken exactly when it fits the limit on size, and is a well-formed command that's allowed
+  at that point.
 - `LAYOUT` and `CRITERIA` put in force what was sent, and each letter gives the role of the well in
   its place. A well's name means that well and no other.
 - A `READ` that's taken puts each value in its own well, and is refused if any of those wells has
@@ -111,8 +119,9 @@ What's sent:
 - A plate begins empty, and its layout and criteria can't change while it's open. `END` reports the
   open plate and closes it.
 - A connection carries out each line once and in order, and none after a refused one. A refused line
-  may have been partly recorded, but that plate is never reported. Unless the connection fails, each
-  reply is sent once, and a refused line gets an error.
+  may have been partly recorded, but that plate is never reported. Unless a read or a write fails,
+  each reply is sent once, and a refused line gets an error. So does input that ends with a plate
+  open.
 
 What's reported:
 
@@ -150,6 +159,7 @@ scale. If they didn't, that connection would end with no report.
   has no leading zero, that a written reading reads back as the same number, and that a written
   score agrees with its well's status.
 - **Which error a refused line gets,** and its line number.
-- **The connection itself:** cutting the stream into lines, the limits on time, a line's size and
-  the number of clients, shutdown, and that clients don't affect each other's reports. test/load.py
-  streams the largest plates from 16 clients at once. A plate of 6,144 wells takes about 15 ms.
+- **The connection itself:** cutting the stream into lines, the limits on time and on the number of
+  clients, shutdown, and that clients don't affect each other's reports. test/load.py streams the
+  largest plates from 16 clients at once. A plate of 6,144 wells takes about 15 ms.
+- **The example client.** test/client.py gives it replies that are cut short.
