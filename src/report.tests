@@ -165,6 +165,15 @@ test "a sample loses the bias of its own row or column, and a control loses none
   expect report.named(:promising) == "B5 D3"
 }
 
+test "a well that read as no effect isn't promising, though most of its plate is active" {
+  readings = standard_readings((_, column) => if 1 <= column <= 6 { 100 } else { 0 })
+  report = assess_grid(standard_roles, readings)
+  expect report.wells.count(well => well.status is :promising) == 48
+  for well in report.wells {
+    expect (well.status is :promising) == (1 <= well.position.column <= 6)
+  }
+}
+
 // NOTES.md asks whether this level should be kept.
 test "every sample is moved to the median column's level, even one that read as no effect" {
   (high_columns, level) = each((4, 0.0), (5, 50.0), (6, 100.0))
