@@ -55,6 +55,14 @@ pub fn assess(plate: Plate) -> Report {
       and identical(well.reading, plate.wells[index].reading())
   }
 
+  // **No well is promising unless its own reading reaches the minimum,** whatever bias is found.
+  claim every index, well in result.wells {
+    if well.status is :promising {
+      plate.wells[index].entry is :reads(value)
+        and scoring.reaches_uncorrected(value, controls, plate.criteria.min_score)
+    }
+  }
+
   // **On a plate that passes, just the usable samples that reach the minimum are promising.**
   claim if passes_test(plate) {
     every index, well in result.wells {

@@ -174,6 +174,21 @@ test "a well that read as no effect isn't promising, though most of its plate is
   }
 }
 
+type SampleEffect = Int where -20 <= it <= 120
+
+test "whatever the other samples read, one that showed too little effect isn't promising" (
+  effects: [SampleEffect?; 16],
+) {
+  (full_effect, gain) = each((quality.Direction.higher, 3), (quality.Direction.lower, -3))
+  words = effects.map(effect => effect.map(percent => "{1000 + gain * percent}") else "NA")
+  readings = words.chunks(4).map(row => "1000 {row.join(" ")} {1000 + gain * 100}").join("\n")
+  report = assess_grid("NSSSSF ".repeat(4), readings, Criteria { ..usual, full_effect })
+  expect report.verdict is :accepted
+  for index, well in report.wells.filter(well => well.role is :sample) {
+    if well.status is :promising { expect effects[index] is some(percent) and percent >= 50 }
+  }
+}
+
 // NOTES.md asks whether this level should be kept.
 test "every sample is moved to the median column's level, even one that read as no effect" {
   (high_columns, level) = each((4, 0.0), (5, 50.0), (6, 100.0))

@@ -30,6 +30,17 @@ pub spec fn is_scored(well: Measurement, found: Score?, measurements: [Measureme
   found is some(score) and is_score_of(score, well, scale, plate_bias)
 }
 
+// Whether a reading scores the minimum on the controls' scale, before any bias is removed.
+pub spec fn reaches_uncorrected(reading: F64, controls: Controls, min_score: F64) -> Bool {
+  if controls.no_effect.size == 0 or controls.full_effect.size == 0 { return false }
+  scale = Scale {
+    no_effect: stats.median(controls.no_effect),
+    full_effect: stats.median(controls.full_effect),
+  }
+
+  scale.no_effect != scale.full_effect and percent_on(scale, reading).round_to(2) >= min_score
+}
+
 spec fn percent_on(scale: Scale, reading: F64) -> F64 {
   100.0 * (reading - scale.no_effect) / (scale.full_effect - scale.no_effect)
 }
