@@ -5,7 +5,7 @@
 SPEC.md is a short brief, so these were decided here. The owner may want them otherwise.
 
 - **Should the samples' overall level be kept?** It is, so a plate of nothing but active compounds
-  keeps them all. But a well that reads as no effect can then be promising: if 5 of 10 sample columns
+  keeps them all. But a well that reads as no effect can then be doubtful: if 5 of 10 sample columns
   read as full effect, all 80 samples score 50. A bias in the controls' own columns moves every
   score, too. The alternative, as in a B-score, is to subtract that level. Then an inactive sample
   would score about 0 on such plates, but so would every sample on a plate that's all active.
@@ -33,13 +33,15 @@ SPEC.md is a short brief, so these were decided here. The owner may want them ot
 1. A plate whose controls fail the agreed test never yields a promising result.
 2. Missing or excluded wells never influence another well's score.
 3. Every well in the layout is reported exactly once per plate, under its original position.
-4. On a plate that passes, a well is promising exactly when it's a usable sample whose score reaches
-   the agreed minimum.
+4. On a plate that passes, every usable sample whose score reaches the agreed minimum is promising if
+   its uncorrected score does too, and otherwise doubtful. No other well is either.
 5. A plate is judged by the layout and the test that were agreed when it began, and by its own
    readings alone.
 6. A reading is never silently dropped or replaced, and nor is an exclusion.
 7. A well's score is made from its own reading, and a missing or excluded well has none.
 8. A valid command is taken, and nothing is carried out after a refused line.
+9. No well is promising unless its own reading, against that plate's controls and before any
+   correction, reaches the agreed minimum.
 
 ## Other rules
 

@@ -61,8 +61,8 @@ A report is a `PLATE` line, a `WELL` line for each well in row order, and an `EN
 
 - **reason** is `none`, `too_few_controls`, `poor_separation` or `reversed_controls`.
 - **correction** is the bias that was removed: `both`, `row_only`, `column_only` or `uncorrected`.
-- **status** is `promising`, `inactive`, `unreliable` (a sample on a rejected plate), `control`,
-  `missing` or `excluded`.
+- **status** is `promising`, `doubtful` (only the correction lifted it to the minimum), `inactive`,
+  `unreliable` (a sample on a rejected plate), `control`, `missing` or `excluded`.
 - A value that doesn't exist is `NA`.
 
 **Any error closes the connection,** so that no plate is scored from input that was only partly
@@ -90,14 +90,24 @@ Only usable wells take part: those that were read, and are neither excluded nor 
    100 rounds (Tukey's median polish). Each sample's score then loses the amount by which its row
    and its column differ from the median row and column. Controls aren't corrected, and nor is a row
    or a column with fewer than three usable samples.
-4. **The result.** Scores are rounded to two places. A sample on an accepted plate is promising if
-   its score is at least the minimum.
+4. **The result.** A sample's *uncorrected score* is its own reading on the scale, before any bias is
+   removed. Both scores are rounded to two places. A sample on an accepted plate is **promising** if
+   both are at least the minimum, and **doubtful** if its score is but its uncorrected score isn't.
+   If its score is below the minimum it's **inactive**, whatever its uncorrected score.
 
 Median polish supposes that most samples in each row and column are inactive. If half or more are
-active, as in a dose series, their effect is taken for bias. **If half or more of the rows or columns
-read as active, the others are raised toward them,** so a well that read as no effect can be
-promising. With only two columns of samples, one is enough. And on a plate with many gaps, the polish
-can occasionally leave 20 points of bias or more behind. The report flags none of these.
+active, as in a dose series, their effect is taken for bias. If half or more of the rows or columns
+read as active, the others are raised toward them, so a well that read as no effect can score 100.
+With only two columns of samples, one is enough. Such a well is doubtful, and it's for you to decide
+whether to retest it.
+
+The readings can't tell a biased line from a line of active compounds, so the rule has two limits:
+
+- **A real active in a line that's biased toward no effect can come out doubtful.**
+- **A line that's mostly active can still come out inactive.**
+
+And on a plate with many gaps, the polish can occasionally leave 20 points of bias or more behind.
+The report doesn't flag that.
 
 ## What's proved, and what's tested
 
@@ -126,10 +136,12 @@ What's sent:
 What's reported:
 
 - A plate is accepted exactly when its usable controls pass the agreed test, and a plate that fails
-  has no promising well. Its Z′ and its reason follow the method above, in 64-bit floats. The claims
-  have their own copy of the formula, which shares only the library's sum with the code.
-- On an accepted plate, the promising wells are exactly the usable samples whose scores reach the
-  minimum. Each other status is given just when the protocol says.
+  has no promising or doubtful well. Its Z′ and its reason follow the method above, in 64-bit floats.
+  The claims have their own copy of the formula, which shares only the library's sum with the code.
+- No well is promising unless its uncorrected score reaches the minimum, whatever bias is found.
+- On an accepted plate, each usable sample whose score reaches the minimum is promising if its
+  uncorrected score does too, and otherwise doubtful. No other well is either. Each other status is
+  given just when the protocol says.
 - Missing and excluded wells have no score, and influence nothing. Two plates with the same usable
   wells and criteria get the same verdict and Z′, and the same result for each of those wells.
 - A usable well has a score exactly when the controls give a scale. The score is its own reading on

@@ -5,8 +5,8 @@ import ./position { Position }
 import ./quality { Criteria, Verdict }
 import ./scoring { Analysis, Score }
 
-// A usable sample is promising or inactive if its plate is accepted, and otherwise unreliable.
-pub type Status = promising | inactive | unreliable | control | missing | excluded
+// A usable sample has one of the first three if its plate is accepted, and is otherwise unreliable.
+pub type Status = promising | doubtful | inactive | unreliable | control | missing | excluded
 
 pub data WellResult {
   position: Position,
@@ -22,10 +22,10 @@ pub spec fn passes_test(plate: Plate) -> Bool {
   quality.passes(scoring.controls_in(plate.measurements()), plate.criteria)
 }
 
-// Only one of these holds for any well, except that its score decides between the first two.
+// Only one of these holds for any well, except that its scores decide among the first three.
 spec fn may_have_status(well: Well, status: Status, plate_passes: Bool) -> Bool {
   match status {
-    :promising | :inactive => is_usable(well) and well.role is :sample and plate_passes
+    :promising | :doubtful | :inactive => is_usable(well) and well.role is :sample and plate_passes
     :unreliable => is_usable(well) and well.role is :sample and not plate_passes
     :control => is_usable(well) and well.role is :no_effect | :full_effect
     :missing =>
@@ -38,7 +38,7 @@ pub fn assess(plate: Plate) -> Report {
   // **A plate whose controls fail the agreed test never yields a promising result.**
   claim (result.verdict is :accepted) == passes_test(plate)
   claim if not passes_test(plate) {
-    every well in result.wells { well.status is not :promising }
+    every well in result.wells { well.status is not :promising | :doubtful }
   }
 
   // The report gives the reason and the Z′ of this plate's own controls.
@@ -63,10 +63,19 @@ pub fn assess(plate: Plate) -> Report {
     }
   }
 
-  // **On a plate that passes, just the usable samples that reach the minimum are promising.**
+  // And a well whose own reading reaches it is never doubtful.
+  claim every index, well in result.wells {
+    if well.status is :doubtful {
+      plate.wells[index].entry is :reads(value)
+        and not scoring.reaches_uncorrected(value, controls, plate.criteria.min_score)
+    }
+  }
+
+  // **On a plate that passes, just the usable samples whose scores reach the minimum are promising
+  // or doubtful.**
   claim if passes_test(plate) {
     every index, well in result.wells {
-      (well.status is :promising)
+      (well.status is :promising | :doubtful)
         == (well.role is :sample
           and not plate.wells[index].is_excluded
           and plate.wells[index].entry is :reads(_)
@@ -124,7 +133,12 @@ fn status(well: Well, analysis: Analysis, criteria: Criteria) -> Status {
   if analysis.verdict is not :accepted { return :unreliable }
 
   score = analysis.scores.get(well.position) else panic("an accepted plate has a scale")
-  if score.percent >= criteria.min_score { :promising } else { :inactive }
+  reaches_minimum = score.percent >= criteria.min_score
+  if not reaches_minimum { return :inactive }
+
+  // The readings can't tell a biased line from a line of active compounds, so the correction alone
+  // isn't enough to make a well promising.
+  if score.uncorrected_percent >= criteria.min_score { :promising } else { :doubtful }
 }
 
 // The readings of the usable wells that have a role, described without the code's own helpers.

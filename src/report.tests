@@ -61,7 +61,7 @@ test "the widest reading on the narrowest scale still has a score" {
   expect report.named(:promising) == "A3"
 }
 
-test "bias neither makes a promising well nor hides one" {
+test "bias makes no well promising, and an active well that it hides is doubtful" {
   // Row A reads 60 too high and column 3 reads 40 too low. Only C3 is active, at 70.
   readings = """
     0 60 20 60 60 100
@@ -70,7 +70,8 @@ test "bias neither makes a promising well nor hides one" {
     0 0 -40 0 0 100
     """
   report = assess_grid("NSSSSF ".repeat(4), readings)
-  expect report.named(:promising) == "C3"
+  expect report.named(:promising) == ""
+  expect report.named(:doubtful) == "C3"
   expect report.scores() == "0 0 0 0 0 100 0 0 0 0 0 100 0 0 70 0 0 100 0 0 0 0 0 100"
 }
 
@@ -99,7 +100,11 @@ test "whatever the bias, the one active well is the one that's found" (
   })
 
   report = assess_grid(standard_roles, readings)
-  expect report.named(:promising) == active.name()
+  reading = report.wells[active.row * 12 + active.column].reading else panic("it was read")
+  ordered = row_bias.sorted()
+  no_effect = 1000.0 + F64(ordered[3] + ordered[4]) / 2.0
+  expect (report.named(:promising), report.named(:doubtful))
+    == if reading - no_effect >= 50.0 { (active.name(), "") } else { ("", active.name()) }
   for well in report.wells.filter(well => well.role is :sample) {
     expect well.score?.percent == if well.position == active { 70.0 } else { 0.0 }
   }
@@ -159,9 +164,12 @@ test "a sample loses the bias of its own row or column, and a control loses none
     0 NA 55 NA NA 100
     """
   report = assess_grid("NSSSSF ".repeat(4), readings)
-  expect report.wells[10].score == Score { percent: 55.0, correction: :row_only }
-  expect report.wells[20].score == Score { percent: 65.0, correction: :column_only }
-  expect report.wells[6].score == Score { percent: 0.0, correction: :uncorrected }
+  expect report.wells[10].score
+    == Score { percent: 55.0, uncorrected_percent: 75.0, correction: :row_only }
+  expect report.wells[20].score
+    == Score { percent: 65.0, uncorrected_percent: 55.0, correction: :column_only }
+  expect report.wells[6].score
+    == Score { percent: 0.0, uncorrected_percent: 0.0, correction: :uncorrected }
   expect report.named(:promising) == "B5 D3"
 }
 
@@ -189,14 +197,26 @@ test "whatever the other samples read, one that showed too little effect isn't p
   }
 }
 
-// NOTES.md asks whether this level should be kept.
 test "every sample is moved to the median column's level, even one that read as no effect" {
   (high_columns, level) = each((4, 0.0), (5, 50.0), (6, 100.0))
   readings = standard_readings((_, column) => if 1 <= column <= high_columns { 100 } else { 0 })
   for well in assess_grid(standard_roles, readings).wells.filter(well => well.role is :sample) {
     expect well.score?.percent == level
-    expect (well.status is :promising) == (high_columns >= 5)
+    expect (well.status is :inactive) == (high_columns < 5)
+    expect (well.status is :promising) == (high_columns >= 5 and well.reading == 1100.0)
+    expect (well.status is :doubtful) == (high_columns >= 5 and well.reading == 1000.0)
   }
+}
+
+test "the minimum applies to both scores once they're rounded" {
+  // Row A is taken to read 30 too low.
+  readings = "0 49.996 49.99 20 19.99 -30 -30 -30 -30 -30 -30 100\n"
+    + "0 0 0 0 0 0 0 0 0 0 0 100\n".repeat(7)
+  report = assess_grid(standard_roles, readings)
+  expect report.scores().starts_with("0 80 79.99 50 49.99 0 ")
+  expect report.named(:promising) == "A2"
+  expect report.named(:doubtful) == "A3 A4"
+  expect report.wells[4].status is :inactive
 }
 
 test "a bias in a column of controls moves every sample's score" {

@@ -6,10 +6,15 @@ import ./quality { Controls, Criteria, Verdict }
 import ./stats
 
 // Scores are rounded before they're compared with the minimum, so a client that compares the
-// reported ones finds the same promising wells.
+// reported ones finds that the same wells reach it.
 pub const score_places = 2
 
-pub data Score { percent: F64, correction: Correction }
+pub data Score {
+  percent: F64,
+  uncorrected_percent: F64,  // before any bias is removed
+  correction: Correction,
+}
+
 pub data Analysis { verdict: Verdict, z_prime: F64?, scores: Map<Position, Score> }
 
 // The readings that score 0 and 100.
@@ -59,6 +64,7 @@ spec fn is_score_of(score: Score, well: Measurement, scale: Scale, plate_bias: B
   if row is some(effect) { percent -= effect }
   if column is some(effect) { percent -= effect }
   identical(score.percent, percent.round_to(2))
+    and identical(score.uncorrected_percent, percent_on(scale, well.value).round_to(2))
     and (score.correction is :both | :row_only) == (row is not none)
     and (score.correction is :both | :column_only) == (column is not none)
 }
@@ -121,13 +127,18 @@ fn score_all(measurements: [Measurement], scale: Scale) -> Map<Position, Score> 
 fn score(measurement: Measurement, scale: Scale, plate_bias: Bias) -> Score {
   claim is_score_of(result, measurement, scale, plate_bias)
 
+  uncorrected = scale.percent_effect(measurement.value)
   (percent, correction) = if measurement.role is :sample {
     plate_bias.remove_from(scale.sample(measurement))
   } else {
-    (scale.percent_effect(measurement.value), Correction.uncorrected)
+    (uncorrected, Correction.uncorrected)
   }
 
-  Score { percent: percent.round_to(score_places), correction }
+  Score {
+    percent: percent.round_to(score_places),
+    uncorrected_percent: uncorrected.round_to(score_places),
+    correction,
+  }
 }
 
 fn Scale.sample(self, measurement: Measurement) -> Sample {

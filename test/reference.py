@@ -60,7 +60,10 @@ def polish(scores):
 
 
 def model(layout, usable, criteria):
-    """Returns the reason for rejecting the plate, its Z', and each score with its correction."""
+    """Returns the reason for rejecting the plate, its Z', and each well's scores.
+
+    Those are its score, the name of its correction, and its uncorrected score.
+    """
     low, high = ([usable[well] for well in usable if layout[well] == kind] for kind in "NF")
     z_prime = None
     if min(len(low), len(high)) >= 2:
@@ -80,10 +83,10 @@ def model(layout, usable, criteria):
     percent = {well: 100 * (value - zero) / (full - zero) for well, value in usable.items()}
     samples = {well: percent[well] for well in usable if layout[well] == "S"}
     rows, columns = polish(samples)
-    scores = {well: (percent[well], "uncorrected") for well in usable}
+    scores = {well: (percent[well], "uncorrected", percent[well]) for well in usable}
     for row, column in samples:
         score = samples[row, column] - rows.get(row, 0) - columns.get(column, 0)
-        scores[row, column] = score, CORRECTIONS[row in rows][column in columns]
+        scores[row, column] = score, CORRECTIONS[row in rows][column in columns], samples[row, column]
     return reason, z_prime, scores
 
 
@@ -158,8 +161,12 @@ def check_plate(stream, rng, rows, columns):
             expected = "control"
         elif reason != "none":
             expected = "unreliable"
+        elif float(score) < criteria["min_score"]:
+            expected = "inactive"
+        elif round(scores[well][2], 2) < criteria["min_score"]:
+            expected = "doubtful"
         else:
-            expected = "promising" if float(score) >= criteria["min_score"] else "inactive"
+            expected = "promising"
         assert status == expected, line
         promising += status == "promising"
     assert stream.readline() == "END p\n"
