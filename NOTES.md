@@ -42,6 +42,7 @@ SPEC.md is a short brief, so these were decided here. The owner may want them ot
 8. A valid command is taken, and nothing is carried out after a refused line.
 9. No well is promising unless its own reading, against that plate's controls and before any
    correction, reaches the agreed minimum.
+10. A `PLATE` line's counts of promising and doubtful wells match its `WELL` lines.
 
 ## Other rules
 

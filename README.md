@@ -29,7 +29,7 @@ The reply, with most of its wells left out here, finds that only C3 is active:
 
     OK rows=4 columns=6 sample=16 no_effect=4 full_effect=4 unused=0
     OK
-    PLATE kinase-7 accepted reason=none z_prime=0.9455668946048182 wells=24 promising=1
+    PLATE kinase-7 accepted reason=none z_prime=0.9455668946048182 wells=24 promising=1 doubtful=0
     WELL A1 no_effect 1010 -1.11 uncorrected control
     WELL A2 sample 420 -0.56 both inactive
     WELL B5 sample NA NA NA missing
@@ -55,11 +55,12 @@ Rows are `A` to `Z` and then `AA` onward. `B07` means `B7`, and is reported as `
 
 A report is a `PLATE` line, a `WELL` line for each well in row order, and an `END` line.
 
-    PLATE name accepted|rejected reason=… z_prime=… wells=… promising=…
+    PLATE name accepted|rejected reason=… z_prime=… wells=… promising=… doubtful=…
     WELL position role reading score correction status
     END name
 
 - **reason** is `none`, `too_few_controls`, `poor_separation` or `reversed_controls`.
+- **promising** and **doubtful** count the wells with each status. Both are 0 on a rejected plate.
 - **correction** is the bias that was removed: `both`, `row_only`, `column_only` or `uncorrected`.
 - **status** is `promising`, `doubtful` (only the correction lifted it to the minimum), `inactive`,
   `unreliable` (a sample on a rejected plate), `control`, `missing` or `excluded`.

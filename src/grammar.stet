@@ -111,8 +111,9 @@ pub spec fn plate_line(report: Report) -> [u8] {
 
   z_prime = if report.z_prime is some(value) { "{value}" } else { "NA" }
   promising = report.wells.count(well => well.status is :promising)
+  doubtful = report.wells.count(well => well.status is :doubtful)
   "PLATE {report.name} {verdict} z_prime={z_prime} "
-    + "wells={report.wells.size} promising={promising}\n"
+    + "wells={report.wells.size} promising={promising} doubtful={doubtful}\n"
 }
 
 pub spec fn well_line(well: WellResult) -> [u8] {

@@ -49,7 +49,8 @@ fn header_line(report: Report) -> Text {
   }
 
   promising = report.wells.count(well => well.status is :promising)
-  counts = "wells={report.wells.size} promising={promising}"
+  doubtful = report.wells.count(well => well.status is :doubtful)
+  counts = "wells={report.wells.size} promising={promising} doubtful={doubtful}"
   "PLATE {report.name} {verdict} z_prime={in_full(report.z_prime)} {counts}\n"
 }
 

@@ -40,6 +40,7 @@ def replay_to_client(commands, reply):
 def check_whole_runs():
     code, printed = run_client((EXAMPLE / "plate.txt").read_bytes())
     assert code == 0 and b"WELL C3 sample 280 78.33 both promising\n" in printed
+    assert b" wells=24 promising=1 doubtful=0\n" in printed
     assert run_client(b"") == (0, b"")
     assert run_client(b"END\n") == (1, b"ERROR no_plate line 1: send PLATE first\n")
 

@@ -4,6 +4,7 @@ import os
 import random
 import socket
 import subprocess
+from collections import Counter
 from statistics import mean, median, stdev
 
 ROWS = [a + b for a in ["", "A", "B"] for b in "ABCDEFGHIJKLMNOPQRSTUVWXYZ"]
@@ -145,7 +146,7 @@ def check_plate(stream, rng, rows, columns):
     assert (verdict, header["reason"]) == ("accepted" if reason == "none" else "rejected", reason)
     assert header["z_prime"] == "NA" if z_prime is None else abs(float(header["z_prime"]) - z_prime) < 1e-9
 
-    promising = 0
+    statuses = Counter()
     for well, letter in layout.items():
         _, position, role, reading, score, correction, status = line = stream.readline().split()
         assert (position, role) == (name(well), ROLES[letter]), line
@@ -168,10 +169,12 @@ def check_plate(stream, rng, rows, columns):
         else:
             expected = "promising"
         assert status == expected, line
-        promising += status == "promising"
+        statuses[status] += 1
     assert stream.readline() == "END p\n"
-    assert (int(header["wells"]), int(header["promising"])) == (len(layout), promising)
-    return reason
+    assert list(header)[-3:] == ["wells", "promising", "doubtful"]
+    assert (int(header["wells"]), int(header["promising"])) == (len(layout), statuses["promising"])
+    assert int(header["doubtful"]) == statuses["doubtful"]
+    return reason, statuses
 
 
 def main():
@@ -183,8 +186,11 @@ def main():
             stream = socket.create_connection(("127.0.0.1", port), timeout=60).makefile("rw")
             shapes = [(2, 3), (4, 6), (8, 12), (16, 24)] * 100 + [(32, 48), (64, 96)] * 4
             rng = random.Random(1)
-            reasons = {check_plate(stream, rng, *shape) for shape in shapes}
+            results = [check_plate(stream, rng, *shape) for shape in shapes]
+            reasons = {reason for reason, _ in results}
             assert len(reasons) == 4, f"some verdict was never tried: {reasons}"
+            statuses = {status for _, counts in results for status in counts}
+            assert len(statuses) == 7, f"some status was never tried: {statuses}"
         finally:
             server.terminate()
 
