@@ -2,31 +2,7 @@
 
 ## Open questions about the spec
 
-SPEC.md is a short brief, so these were decided here. The owner may want them otherwise.
-
-- **Should the samples' overall level be kept?** It is, so a plate of nothing but active compounds
-  keeps them all. But a well that reads as no effect can then be doubtful: if 5 of 10 sample columns
-  read as full effect, all 80 samples score 50. A bias in the controls' own columns moves every
-  score, too. The alternative, as in a B-score, is to subtract that level. Then an inactive sample
-  would score about 0 on such plates, but so would every sample on a plate that's all active.
-- **What is "the agreed test"?** The Z′ factor of the controls as they were read, against a minimum
-  that the client states before the plate begins. The client also states how many controls of each
-  kind must be usable, and whether full effect reads higher or lower. Z′ alone would pass a plate
-  that was loaded backwards, and then call every inactive compound promising.
-- **When is a plate complete?** When the client says so. A well can be excluded after its reading
-  has arrived, and a missing reading never arrives, so counting readings can't tell.
-- **Do the controls take part in the median polish?** No. They usually fill columns of their own,
-  and subtracting such a column's median would erase the very effect that they define.
-- **Does a rejected plate get scores?** Yes, where its controls give a scale at all, since they help
-  to find what went wrong. None of its wells is promising.
-- **Can leaving a well out change other scores?** Its absence can, since each median is taken over
-  the wells that remain. "Never influence" is taken to mean that the others are scored as if the
-  well weren't on the plate.
-- **Should a polish that hasn't settled be flagged?** It isn't. Of made-up 96-well plates with a
-  noise of 10 points and 5% of samples missing, 2% reach the limit of 100 rounds. Going on would move
-  a score by over a point on 1 plate in 400, by as much as 7, and change the promising wells on 1 in
-  6,000. On smaller or sparser plates it can be over 20 points. The settled scores are no nearer to
-  the planted effects, so the limit stays. A flag would be a new field in the `PLATE` line.
+None.
 
 ## Rules that must always hold
 
@@ -55,8 +31,14 @@ SPEC.md is a short brief, so these were decided here. The owner may want them ot
 - A well that's both excluded and missing is reported as `excluded`.
 - If a plate fails in several ways, the reason is the first of `too_few_controls`,
   `poor_separation` and `reversed_controls`.
+- A rejected plate still gets scores, if its controls give a scale, to help find what went wrong.
 - A plate with good controls and no usable samples is accepted, with nothing promising.
 - The arithmetic is in 64-bit floats, so a Z′ that equals the minimum on paper may fall a last digit
   to either side of it. The verdict follows the Z′ that's reported.
+- The other wells are scored as if a missing or excluded well weren't on the plate. Its absence can
+  still change their scores, since each median is taken over the wells that remain.
+- The controls take no part in the polish, which would take their effect for bias.
+- The samples' overall level is kept, so a plate of nothing but active compounds keeps them all. A
+  bias in the controls' own columns moves every score, corrected or not.
 - The polish takes rows first. It stops when no median is as large as 0.0001 points, or after 100
-  rounds.
+  rounds. One that hasn't settled by then isn't flagged.

@@ -3,6 +3,7 @@
 A TCP server that turns streamed plate readings into scores against each plate's own controls. It
 rejects a plate whose controls don't separate, removes row and column bias by median polish, and
 names the promising wells. It saves nothing and has no sign-in, and connections share nothing.
+It's meant for a trusted network, where one address may hold every connection.
 
 ## Running it
 
