@@ -7,18 +7,27 @@ None.
 ## Rules that must always hold
 
 1. A plate whose controls fail the agreed test never yields a promising result.
-2. Missing or excluded wells never influence another well's score.
+2. Missing or excluded wells never influence another well's score. A reference's influence no score
+   on a later plate, either.
 3. Every well in the layout is reported exactly once per plate, under its original position.
 4. On a plate that passes, every usable sample whose score reaches the agreed minimum is promising if
    its uncorrected score does too, and otherwise doubtful. No other well is either.
-5. A plate is judged by the layout and the test that were agreed when it began, and by its own
-   readings alone.
+5. A plate is judged by the layout, the test and the choice of `BIAS` that were agreed when it began.
+   Its verdict and Z′ come from its own controls alone. All that it ever takes from another plate is
+   the reference's bias, under `BIAS reference`.
 6. A reading is never silently dropped or replaced, and nor is an exclusion.
 7. A well's score is made from its own reading, and a missing or excluded well has none.
 8. A valid command is taken, and nothing is carried out after a refused line.
 9. No well is promising unless its own reading, against that plate's controls and before any
    correction, reaches the agreed minimum.
 10. A `PLATE` line's counts of promising and doubtful wells match its `WELL` lines.
+11. Under `BIAS none` or `BIAS reference`, what one sample of a `PLATE` reads never changes another
+    well's score or status.
+12. A plate is never corrected by a reference that was rejected, replaced, discarded or sent on
+    another connection. A `LAYOUT` of another size discards it, and so does a `CRITERIA` that changes
+    `full_effect`, `min_controls` or `min_z_prime`.
+13. A `REFERENCE` gets the report that `PLATE` would under `BIAS own`, whichever choice is in force.
+14. A client that sends neither `BIAS` nor `REFERENCE` gets `own`, and its replies never mention either.
 
 ## Other rules
 
@@ -26,6 +35,11 @@ None.
 - Commands and well names are in capitals. A lower-case row is refused, since some instruments use
   `a` to mean the row after `Z`.
 - A plate's name may be used again. Each `END` gets its own report, and nothing is merged.
+- A malformed `BIAS` line is `bad_command` even within a plate.
+- `PLATE` is refused for the first of `plate_open`, `no_layout`, `no_criteria` and `no_reference`.
+- Criteria are compared as numbers, so `0.50` for `0.5`, or `-0` for `0`, keeps the reference.
+- A reference that's accepted with no usable samples still replaces the last, and corrects nothing.
+- A rejected plate's scores follow the choice of `BIAS`, as an accepted plate's do.
 - `READ A1 NA` counts as that well's one reading. Excluding a well twice is harmless.
 - An `X` well may be read, since instruments read every well. It's reported as `excluded`.
 - A well that's both excluded and missing is reported as `excluded`.
