@@ -17,7 +17,7 @@ def send_commands():
     with open(sys.stdin.fileno(), "rb", closefd=False) as commands:
         for line in commands:
             server.sendall(line)
-            count += line.lstrip().startswith((b"LAYOUT", b"CRITERIA", b"PLATE"))
+            count += line.lstrip().startswith((b"LAYOUT", b"CRITERIA", b"BIAS", b"PLATE"))
     replies_due = count
     server.shutdown(socket.SHUT_WR)
 

@@ -16,11 +16,16 @@ pub data Sample { position: Position, score: F64 }
 // How far each row and column scores above a typical one. Those with too few samples aren't listed.
 pub data Bias { rows: Map<Int, F64>, columns: Map<Int, F64> }
 
+// Where the bias that a plate's samples lose comes from: their own polish, or nowhere.
+pub type BiasSource = own | left_in
+
 // Which of a well's biases were found and removed.
 pub type Correction = both | row_only | column_only | uncorrected
 
 // A row or a column, with its samples' indexes and the total that has been subtracted from each.
 data Line { number: Int, members: List<Int>, effect: F64 = 0.0 }
+
+pub fn Bias.empty() -> Bias { Bias { rows: Map(), columns: Map() } }
 
 pub fn estimate(samples: [Sample], round_limit: Int = max_rounds) -> Bias {
   // Just the rows and columns that have three samples or more are corrected.
@@ -32,7 +37,7 @@ pub fn estimate(samples: [Sample], round_limit: Int = max_rounds) -> Bias {
     result.columns.has(column) == (samples.count(sample => sample.position.column == column) >= 3)
   }
 
-  if samples.is_empty() { return Bias { rows: Map(), columns: Map() } }
+  if samples.is_empty() { return Bias.empty() }
 
   // Taking out the plate's level first puts the samples of a short line among all the others.
   level = stats.median(samples.map(sample => sample.score))

@@ -14,6 +14,7 @@ pub spec fn is_command(words: [Str]) -> Bool {
     [] | ["END"] => true
     ["LAYOUT", ..] => layout.is_valid(words[1..])
     ["CRITERIA", ..] => is_criteria(words[1..])
+    ["BIAS", "own" | "none"] => true
     ["PLATE", name] => every c in name.char_list() { not c.is_unsafe_to_print() }
     ["READ", first, _, ..] => is_well(first) and every word in words[2..] { is_reading(word) }
     ["EXCLUDE", _, ..] => every word in words[1..] { is_well(word) }
@@ -26,6 +27,8 @@ pub spec fn means(words: [Str], command: Command) -> Bool {
     :blank => words.size == 0
     :set_layout(sent) => words is ["LAYOUT", ..] and sent.is_spelled_by(words[1..])
     :set_criteria(sent) => words is ["CRITERIA", ..] and means_criteria(words[1..], sent)
+    :set_bias(:own) => words is ["BIAS", "own"]
+    :set_bias(:left_in) => words is ["BIAS", "none"]
     :begin_plate(name) => words is ["PLATE", word] and word == name
     :record(first, readings) => words is ["READ", well, ..]
       and first.is_named(well)
@@ -83,7 +86,7 @@ pub spec fn reply_text(reply: Reply) -> [u8] {
   match reply {
     :nothing => ""
     :layout_set(sent) => layout_line(sent)
-    :criteria_set => "OK\n"
+    :criteria_set | :bias_set => "OK\n"
     :report(report) => report_lines(report).join("")
   }
 }
@@ -112,8 +115,13 @@ pub spec fn plate_line(report: Report) -> [u8] {
   z_prime = if report.z_prime is some(value) { "{value}" } else { "NA" }
   promising = report.wells.count(well => well.status is :promising)
   doubtful = report.wells.count(well => well.status is :doubtful)
+  ending = match report.bias_source {
+    :own => ""
+    :left_in => " bias=none"
+  }
+
   "PLATE {report.name} {verdict} z_prime={z_prime} "
-    + "wells={report.wells.size} promising={promising} doubtful={doubtful}\n"
+    + "wells={report.wells.size} promising={promising} doubtful={doubtful}{ending}\n"
 }
 
 pub spec fn well_line(well: WellResult) -> [u8] {

@@ -296,3 +296,51 @@ test "a shutdown gives up on a client that has stopped reading" with scenarios {
     expect not send("stalled", "").contains("END p")
   })
 }
+
+const four_rows = "LAYOUT NSSSSF NSSSSF NSSSSF NSSSSF\n"
+
+// The commands for a plate of four rows, whose last three read alike.
+fn four_row_plate(first_line: Str, row_a: Str, other_rows: Str) -> Text {
+  others = "B C D".words().map(row => "READ {row}1 {other_rows}\n").join("")
+  "{first_line}\nREAD A1 {row_a}\n{others}END\n"
+}
+
+const dose_series: Text = four_row_plate("PLATE p", "0 110 65 60 20 100", "0 90 45 40 0 100")
+const reversed_series: Text = four_row_plate("PLATE p", "100 110 65 60 20 0", "100 90 45 40 0 0")
+
+fn first_line(reply: Str) -> Text { reply.lines()[0] }
+
+fn sample_scores(report: Str) -> Text {
+  samples = report.lines().map(line => line.words().list()).filter(words => words.has("sample"))
+  samples.map(words => words[4]).join(" ")
+}
+
+test "BIAS none leaves a dose series as it read, until BIAS own" with scenarios {
+  with_server(() => {
+    _ = send("a", four_rows + criteria)
+    polished = send("a", dose_series)
+    expect first_line(polished).ends_with(" promising=0 doubtful=0")
+    expect sample_scores(polished) == "42.50 ".repeat(16).trim()
+
+    expect send("a", "BIAS none\n") == "OK\n"
+    as_read = send("a", dose_series)
+    expect first_line(as_read)
+      == "PLATE p accepted reason=none z_prime=1 wells=24 promising=6 doubtful=0 bias=none"
+    expect as_read.lines().has("WELL A4 sample 60 60.00 uncorrected promising")
+    expect sample_scores(as_read)
+      == "110.00 65.00 60.00 20.00" + " 90.00 45.00 40.00 0.00".repeat(3)
+    expect send("a", dose_series) == as_read
+
+    expect send("a", "BIAS own\n") == "OK\n"
+    expect send("a", dose_series) == polished
+  })
+}
+
+test "BIAS may come before the layout, and a rejected plate names it too" with scenarios {
+  with_server(() => {
+    _ = send("a", "BIAS none\n{four_rows}{criteria}")
+    expect first_line(send("a", reversed_series))
+      == "PLATE p rejected reason=reversed_controls z_prime=1 wells=24 promising=0 doubtful=0 bias=none"
+    expect first_line(send("a", "PLATE q\nEND\n")).ends_with(" doubtful=0 bias=none")
+  })
+}

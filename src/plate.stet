@@ -1,4 +1,5 @@
 // A plate whose readings are arriving.
+import ./bias { BiasSource }
 import ./layout { Layout, Role }
 import ./position { Column, Position }
 import ./quality { Criteria }
@@ -16,6 +17,7 @@ pub type Plate {
   pub readonly name: Text,
   pub readonly layout: Layout,
   pub readonly criteria: Criteria,
+  pub readonly bias_source: BiasSource,
   pub readonly wells: List<Well>,
 }
   // Whatever is sent, a plate has the wells of its layout, each in its place and with its role.
@@ -27,16 +29,25 @@ pub type Plate {
   }
 
 pub spec fn Plate.has_same_terms(self, other: Plate) -> Bool {
-  @name == other.name and @layout == other.layout and identical(@criteria, other.criteria)
+  @name == other.name
+    and @layout == other.layout
+    and identical(@criteria, other.criteria)
+    and identical(@bias_source, other.bias_source)
 }
 
 pub spec fn Plate.is_untouched(self) -> Bool {
   every well in @wells { well.entry is :unsent and not well.is_excluded }
 }
 
-pub fn Plate.new(name: Str, layout: Layout, criteria: Criteria) -> Plate {
+pub fn Plate.new(
+  name: Str,
+  layout: Layout,
+  criteria: Criteria,
+  bias_source: BiasSource = :own,
+) -> Plate {
   // Nothing is carried over from another plate.
   claim result.name == name and result.layout == layout and identical(result.criteria, criteria)
+  claim identical(result.bias_source, bias_source)
   claim result.is_untouched()
 
   wells = List.filled_by(layout.roles.size, index => Well {
@@ -44,7 +55,7 @@ pub fn Plate.new(name: Str, layout: Layout, criteria: Criteria) -> Plate {
     role: layout.roles[index],
   })
 
-  Plate { name, layout, criteria, wells }
+  Plate { name, layout, criteria, bias_source, wells }
 }
 
 // A well is read once. If two readings disagree, only the client can say which is right.

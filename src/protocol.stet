@@ -6,9 +6,13 @@ import ./position { Position }
 import ./quality { ControlCount, Criteria, Direction, ZPrimeLimit }
 import ./refusal { Refusal }
 
+// What BIAS asks for. The client's word for `left_in` is `none`.
+pub type BiasChoice = own | left_in
+
 pub type Command =
   | set_layout(Layout)
   | set_criteria(Criteria)
+  | set_bias(BiasChoice)
   | begin_plate(name: Text)
   | record(first: Position, readings: List<Reading?>)  // for `first` and the wells to its right
   | exclude(List<Position>)
@@ -34,6 +38,8 @@ fn parse_words(words: [Str]) -> Command {
     [] => :blank
     ["LAYOUT", ..] => :set_layout(layout.parse(words[1..]))
     ["CRITERIA", ..] => :set_criteria(parse_criteria(words[1..]) else fail Refusal.bad_criteria)
+    ["BIAS", "own"] => :set_bias(:own)
+    ["BIAS", "none"] => :set_bias(:left_in)
     ["PLATE", name] => :begin_plate(parse_name(name))
     ["READ", first, _, ..] =>
       :record(parse_well(first), words[2..].map(word => parse_reading(word)))

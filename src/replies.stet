@@ -1,4 +1,5 @@
 // Writes the lines that a client is sent.
+import ./bias { BiasSource }
 import ./grammar
 import ./layout { Layout, Role }
 import ./refusal { Refusal }
@@ -13,7 +14,7 @@ pub fn text(reply: Reply) -> Text {
   match reply {
     :nothing => ""
     :layout_set(layout) => layout_line(layout)
-    :criteria_set => "OK\n"
+    :criteria_set | :bias_set => "OK\n"
     :report(report) => report_lines(report).join("")
   }
 }
@@ -51,7 +52,15 @@ fn header_line(report: Report) -> Text {
   promising = report.wells.count(well => well.status is :promising)
   doubtful = report.wells.count(well => well.status is :doubtful)
   counts = "wells={report.wells.size} promising={promising} doubtful={doubtful}"
-  "PLATE {report.name} {verdict} z_prime={in_full(report.z_prime)} {counts}\n"
+  ending = bias_fields(report.bias_source)
+  "PLATE {report.name} {verdict} z_prime={in_full(report.z_prime)} {counts}{ending}\n"
+}
+
+fn bias_fields(source: BiasSource) -> Text {
+  match source {
+    :own => ""
+    :left_in => " bias=none"
+  }
 }
 
 // Z′ isn't rounded, or a plate could be rejected beside a number that seems to pass.

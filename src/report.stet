@@ -1,4 +1,5 @@
 // What the client is told about a complete plate.
+import ./bias { BiasSource }
 import ./layout { Role }
 import ./plate { Measurement, Plate, Reading, Well }
 import ./position { Position }
@@ -16,7 +17,13 @@ pub data WellResult {
   status: Status,
 }
 
-pub data Report { name: Text, verdict: Verdict, z_prime: F64?, wells: List<WellResult> }
+pub data Report {
+  name: Text,
+  verdict: Verdict,
+  z_prime: F64?,
+  bias_source: BiasSource,
+  wells: List<WellResult>,
+}
 
 pub spec fn passes_test(plate: Plate) -> Bool {
   quality.passes(scoring.controls_in(plate.measurements()), plate.criteria)
@@ -101,17 +108,19 @@ pub fn assess(plate: Plate) -> Report {
         Measurement { position: well.position, role: well.role, value },
         well.score,
         plate.measurements(),
+        plate.bias_source,
       )
     }
   }
 
-  claim result.name == plate.name
+  claim result.name == plate.name and identical(result.bias_source, plate.bias_source)
 
-  analysis = scoring.analyze(plate.measurements(), plate.criteria)
+  analysis = scoring.analyze(plate.measurements(), plate.criteria, plate.bias_source)
   Report {
     name: plate.name,
     verdict: analysis.verdict,
     z_prime: analysis.z_prime,
+    bias_source: plate.bias_source,
     wells: plate.wells.map(well => well_result(well, analysis, plate.criteria)),
   }
 }
@@ -198,7 +207,7 @@ spec fn is_usable(well: Well) -> Bool {
 // usable wells get the same results, whatever their other wells read, whatever those are for, and
 // however many of them there are.
 pub proof fn only_usable_wells_count(a: Plate, b: Plate) {
-  require identical(a.criteria, b.criteria)
+  require identical(a.criteria, b.criteria), identical(a.bias_source, b.bias_source)
   require identical(
     a.wells.filter(well => is_usable(well)),
     b.wells.filter(well => is_usable(well)),

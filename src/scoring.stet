@@ -1,5 +1,5 @@
 // Works out a plate's verdict and scores from its usable wells alone.
-import ./bias { Bias, Correction, Sample }
+import ./bias { Bias, BiasSource, Correction, Sample }
 import ./plate { Measurement }
 import ./position { Position }
 import ./quality { Controls, Criteria, Verdict }
@@ -20,9 +20,13 @@ pub data Analysis { verdict: Verdict, z_prime: F64?, scores: Map<Position, Score
 // The readings that score 0 and 100.
 data Scale { no_effect: F64, full_effect: F64 }
 
-// **A usable well's score is made from its own reading,** by README.md's method. How much bias each
-// row and column has is left to `bias.estimate`, which is given just the samples.
-pub spec fn is_scored(well: Measurement, found: Score?, measurements: [Measurement]) -> Bool {
+// **A usable well's score is made from its own reading,** by README.md's method.
+pub spec fn is_scored(
+  well: Measurement,
+  found: Score?,
+  measurements: [Measurement],
+  source: BiasSource,
+) -> Bool {
   controls = controls_in(measurements)
   if controls.no_effect.size == 0 or controls.full_effect.size == 0 { return found is none }
   scale = Scale {
@@ -31,8 +35,15 @@ pub spec fn is_scored(well: Measurement, found: Score?, measurements: [Measureme
   }
 
   if scale.no_effect == scale.full_effect { return found is none }
-  plate_bias = bias.estimate(samples_on(scale, measurements))
-  found is some(score) and is_score_of(score, well, scale, plate_bias)
+  found is some(score) and is_score_of(score, well, scale, bias_from(source, scale, measurements))
+}
+
+// How much bias a plate has of its own is left to `bias.estimate`, which is given just the samples.
+spec fn bias_from(source: BiasSource, scale: Scale, measurements: [Measurement]) -> Bias {
+  match source {
+    :own => bias.estimate(samples_on(scale, measurements))
+    :left_in => Bias { rows: Map(), columns: Map() }
+  }
 }
 
 // Whether a reading scores the minimum on the controls' scale, before any bias is removed.
@@ -69,10 +80,10 @@ spec fn is_score_of(score: Score, well: Measurement, scale: Scale, plate_bias: B
     and (score.correction is :both | :column_only) == (column is not none)
 }
 
-pub fn analyze(measurements: [Measurement], criteria: Criteria) -> Analysis {
+pub fn analyze(measurements: [Measurement], criteria: Criteria, source: BiasSource) -> Analysis {
   claim if measurements.all_distinct(each => each.position) {
     every each in measurements {
-      is_scored(each, result.scores.get(each.position), measurements)
+      is_scored(each, result.scores.get(each.position), measurements, source)
     }
   }
 
@@ -81,11 +92,11 @@ pub fn analyze(measurements: [Measurement], criteria: Criteria) -> Analysis {
   }
 
   controls = controls_in(measurements)
-  Analysis {
-    verdict: quality.judge(controls, criteria),
-    z_prime: controls.z_prime(),
-    scores: if scale_of(controls) is some(scale) { score_all(measurements, scale) } else { Map() },
-  }
+  verdict = quality.judge(controls, criteria)
+  z_prime = controls.z_prime()
+  scale = scale_of(controls) else return Analysis { verdict, z_prime, scores: Map() }
+  plate_bias = find_bias(source, scale, measurements)
+  Analysis { verdict, z_prime, scores: score_all(measurements, scale, plate_bias) }
 }
 
 pub fn controls_in(measurements: [Measurement]) -> Controls {
@@ -108,19 +119,27 @@ fn Scale.percent_effect(self, reading: F64) -> F64 {
   100.0 * (reading - @no_effect) / (@full_effect - @no_effect)
 }
 
-fn score_all(measurements: [Measurement], scale: Scale) -> Map<Position, Score> {
-  spec expected = samples_on(scale, measurements)
+fn find_bias(source: BiasSource, scale: Scale, measurements: [Measurement]) -> Bias {
+  claim identical(result, bias_from(source, scale, measurements))
+
+  match source {
+    :own => {
+      // Controls tend to fill whole columns, so the polish would take their effect for bias.
+      samples = measurements.filter(each => each.role is :sample).map(each => scale.sample(each))
+      prove identical(samples, samples_on(scale, measurements))
+      bias.estimate(samples)
+    }
+    :left_in => Bias.empty()
+  }
+}
+
+fn score_all(measurements: [Measurement], scale: Scale, plate_bias: Bias) -> Map<Position, Score> {
   claim if measurements.all_distinct(each => each.position) {
     every each in measurements {
-      result.get(each.position) is some(found)
-        and is_score_of(found, each, scale, bias.estimate(expected))
+      result.get(each.position) is some(found) and is_score_of(found, each, scale, plate_bias)
     }
   }
 
-  // Controls tend to fill whole columns, so the polish would take their effect for bias.
-  samples = measurements.filter(each => each.role is :sample).map(each => scale.sample(each))
-  prove identical(samples, expected)
-  plate_bias = bias.estimate(samples)
   Map.of(measurements, each => (each.position, score(each, scale, plate_bias)))
 }
 

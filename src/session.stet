@@ -1,22 +1,29 @@
 // What one connection has agreed, and what each command does to that.
+import ./bias { BiasSource }
 import ./layout { Layout }
 import ./plate { Plate }
-import ./protocol { Command }
+import ./protocol { BiasChoice, Command }
 import ./quality { Criteria }
 import ./refusal { Refusal }
 import ./report { Report }
 
 // It can't be copied, so a command can't be undone, or lost on a copy.
-pub unique type Session { layout: Layout? = none, criteria: Criteria? = none, plate: Plate? = none }
+pub unique type Session {
+  layout: Layout? = none,
+  criteria: Criteria? = none,
+  bias_choice: BiasChoice = :own,
+  plate: Plate? = none,
+}
   // **A plate is judged by the layout and the test that were agreed when it began.**
   claim if @plate is some(open) {
     @layout == open.layout and @criteria is some(agreed) and identical(agreed, open.criteria)
   }
 
-pub type Reply = nothing | layout_set(Layout) | criteria_set | report(Report)
+pub type Reply = nothing | layout_set(Layout) | criteria_set | bias_set | report(Report)
 
 pub fn Session.new() -> Session {
   claim result.layout is none and result.criteria is none and result.plate is none
+  claim result.bias_choice is :own
 
   Session {}
 }
@@ -25,7 +32,7 @@ pub fn Session.new() -> Session {
 spec fn Session.allows(self, command: Command) -> Bool {
   match command {
     :blank => true
-    :set_layout(_) | :set_criteria(_) => @plate is none
+    :set_layout(_) | :set_criteria(_) | :set_bias(_) => @plate is none
     :begin_plate(_) => @plate is none and @layout is not none and @criteria is not none
     :record(first, readings) => @plate is some(open) and open.awaits_readings(first, readings.size)
     :exclude(positions) => @plate is some(open) and open.has_wells_at(positions)
@@ -33,11 +40,20 @@ spec fn Session.allows(self, command: Command) -> Bool {
   }
 }
 
+// Whether a plate that begins now should take its bias from `source`.
+spec fn Session.has_chosen(self, source: BiasSource) -> Bool {
+  match source {
+    :own => @bias_choice is :own
+    :left_in => @bias_choice is :left_in
+  }
+}
+
 pub fn Session.apply(edit self, command: Command) -> Reply {
   // Every valid command is taken, and every other one is refused.
   claim succeeds == (old self).allows(command)
 
-  // LAYOUT and CRITERIA put in force what was sent, and say so. Nothing else changes the terms.
+  // LAYOUT, CRITERIA and BIAS put in force what was sent, and say so. Nothing else changes the
+  // terms.
   claim if succeeds and command is :set_layout(sent) {
     @layout == sent and result is :layout_set(shown) and shown == sent
   } else {
@@ -50,9 +66,18 @@ pub fn Session.apply(edit self, command: Command) -> Reply {
     identical(@criteria, old @criteria) and not (succeeds and result is :criteria_set)
   }
 
+  claim if succeeds and command is :set_bias(sent) {
+    @bias_choice == sent and result is :bias_set
+  } else {
+    @bias_choice == old @bias_choice and not (succeeds and result is :bias_set)
+  }
+
   // Only PLATE opens a plate, which has the name that was sent and nothing from an earlier plate.
   claim if succeeds and command is :begin_plate(name) {
-    @plate is some(open) and open.name == name and open.is_untouched()
+    @plate is some(open)
+      and open.name == name
+      and open.is_untouched()
+      and @has_chosen(open.bias_source)
   } else {
     old @plate is not none or @plate is none
   }
@@ -90,11 +115,16 @@ pub fn Session.apply(edit self, command: Command) -> Reply {
       @criteria = criteria
       return :criteria_set
     }
+    :set_bias(choice) => {
+      @check_between_plates()
+      @bias_choice = choice
+      return :bias_set
+    }
     :begin_plate(name) => {
       @check_between_plates()
       layout = @layout else fail Refusal.no_layout
       criteria = @criteria else fail Refusal.no_criteria
-      @plate = Plate(name, layout, criteria)
+      @plate = Plate(name, layout, criteria, @chosen_source())
     }
     :record(first, readings) => {
       edit plate = @plate else fail Refusal.no_plate
@@ -114,6 +144,13 @@ pub fn Session.apply(edit self, command: Command) -> Reply {
 }
 
 pub fn Session.has_open_plate(self) -> Bool { @plate is not none }
+
+fn Session.chosen_source(self) -> BiasSource {
+  match @bias_choice {
+    :own => :own
+    :left_in => :left_in
+  }
+}
 
 fn Session.check_between_plates(self) {
   if @has_open_plate() { fail Refusal.plate_open }

@@ -17,7 +17,9 @@ test "commands come in order" {
   expect run("{criteria}PLATE p") fails :no_layout
   expect run("LAYOUT NF NF\nPLATE p") fails :no_criteria
   expect run(agreed + each("READ A1 1", "EXCLUDE A1", "END", "PLATE p\nEND\nEND")) fails :no_plate
-  expect run(agreed + "PLATE p\n" + each("PLATE q", "LAYOUT NF NF", criteria)) fails :plate_open
+  expect run(
+    agreed + "PLATE p\n" + each("PLATE q", "LAYOUT NF NF", criteria, "BIAS none")
+  ) fails :plate_open
 }
 
 test "a well is read once" {

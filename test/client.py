@@ -42,6 +42,7 @@ def check_whole_runs():
     assert code == 0 and b"WELL C3 sample 280 78.33 both promising\n" in printed
     assert b" wells=24 promising=1 doubtful=0\n" in printed
     assert run_client(b"") == (0, b"")
+    assert run_client(b"BIAS none\n") == (0, b"OK\n")
     assert run_client(b"END\n") == (1, b"ERROR no_plate line 1: send PLATE first\n")
 
 
