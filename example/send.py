@@ -7,6 +7,8 @@ import socket
 import sys
 from threading import Thread
 
+ANSWERED = (b"LAYOUT", b"CRITERIA", b"BIAS", b"PLATE", b"REFERENCE")  # Each gets one reply.
+
 server = socket.create_connection((sys.argv[1], int(sys.argv[2])))
 replies_due = None  # until all of the input has been sent
 
@@ -17,7 +19,7 @@ def send_commands():
     with open(sys.stdin.fileno(), "rb", closefd=False) as commands:
         for line in commands:
             server.sendall(line)
-            count += line.lstrip().startswith((b"LAYOUT", b"CRITERIA", b"BIAS", b"PLATE"))
+            count += line.lstrip().startswith(ANSWERED)
     replies_due = count
     server.shutdown(socket.SHUT_WR)
 

@@ -16,8 +16,11 @@ pub data Sample { position: Position, score: F64 }
 // How far each row and column scores above a typical one. Those with too few samples aren't listed.
 pub data Bias { rows: Map<Int, F64>, columns: Map<Int, F64> }
 
-// Where the bias that a plate's samples lose comes from: their own polish, or nowhere.
-pub type BiasSource = own | left_in
+// The bias that was found on a reference plate, for later plates to lose.
+pub data Reference { name: Text, bias: Bias }
+
+// Where the bias that a plate's samples lose comes from: their own polish, nowhere, or a reference.
+pub type BiasSource = own | left_in | reference(Reference)
 
 // Which of a well's biases were found and removed.
 pub type Correction = both | row_only | column_only | uncorrected

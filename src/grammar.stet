@@ -14,8 +14,8 @@ pub spec fn is_command(words: [Str]) -> Bool {
     [] | ["END"] => true
     ["LAYOUT", ..] => layout.is_valid(words[1..])
     ["CRITERIA", ..] => is_criteria(words[1..])
-    ["BIAS", "own" | "none"] => true
-    ["PLATE", name] => every c in name.char_list() { not c.is_unsafe_to_print() }
+    ["BIAS", "own" | "none" | "reference"] => true
+    ["PLATE" | "REFERENCE", name] => every c in name.char_list() { not c.is_unsafe_to_print() }
     ["READ", first, _, ..] => is_well(first) and every word in words[2..] { is_reading(word) }
     ["EXCLUDE", _, ..] => every word in words[1..] { is_well(word) }
     else => false
@@ -29,7 +29,9 @@ pub spec fn means(words: [Str], command: Command) -> Bool {
     :set_criteria(sent) => words is ["CRITERIA", ..] and means_criteria(words[1..], sent)
     :set_bias(:own) => words is ["BIAS", "own"]
     :set_bias(:left_in) => words is ["BIAS", "none"]
+    :set_bias(:reference) => words is ["BIAS", "reference"]
     :begin_plate(name) => words is ["PLATE", word] and word == name
+    :begin_reference(name) => words is ["REFERENCE", word] and word == name
     :record(first, readings) => words is ["READ", well, ..]
       and first.is_named(well)
       and words.size == readings.size + 2
@@ -118,6 +120,7 @@ pub spec fn plate_line(report: Report) -> [u8] {
   ending = match report.bias_source {
     :own => ""
     :left_in => " bias=none"
+    :reference(used) => " bias=reference reference={used.name}"
   }
 
   "PLATE {report.name} {verdict} z_prime={z_prime} "

@@ -344,3 +344,131 @@ test "BIAS may come before the layout, and a rejected plate names it too" with s
     expect first_line(send("a", "PLATE q\nEND\n")).ends_with(" doubtful=0 bias=none")
   })
 }
+
+const solvent: Text = four_row_plate("REFERENCE r", "0 20 10 20 20 100", "0 0 -10 0 0 100")
+
+// Agrees on the terms, chooses BIAS reference and sends one. Returns its report.
+fn send_reference(connection: Str, reference: Str = solvent) -> Text {
+  _ = send(connection, four_rows + criteria)
+  expect send(connection, "BIAS reference\n") == "OK\n"
+  send(connection, reference)
+}
+
+fn lacks_reference(connection: Str) -> Bool {
+  reply = write_bytes(connection, dose_series, 1s)
+  reply.bytes().starts_with("ERROR no_reference line ") and reply.is_closed()
+}
+
+test "a dose series loses the reference's bias, and keeps its effect" with scenarios {
+  with_server(() => {
+    reference = send_reference("a")
+    expect first_line(reference)
+      == "PLATE r accepted reason=none z_prime=1 wells=24 promising=0 doubtful=0"
+    expect sample_scores(reference) == "0.00 ".repeat(16).trim()
+
+    series = send("a", dose_series)
+    expect first_line(series)
+      == "PLATE p accepted reason=none z_prime=1 wells=24 "
+        + "promising=5 doubtful=3 bias=reference reference=r"
+    expect sample_scores(series) == "90.00 55.00 40.00 0.00 ".repeat(4).trim()
+    expect series.lines().has("WELL A3 sample 65 55.00 both promising")
+    expect series.lines().has("WELL A4 sample 60 40.00 both inactive")
+    expect series.lines().has("WELL B3 sample 45 55.00 both doubtful")
+  })
+}
+
+test "one reference serves many plates, each on its own scale and with its own verdict"
+    with scenarios {
+  with_server(() => {
+    _ = send_reference("a")
+    series = send("a", dose_series)
+
+    lone = send("a", four_row_plate("PLATE q", "1000 NA 2300 NA NA 3000", "1000 NA NA NA NA 3000"))
+    expect lone.lines().has("WELL A3 sample 2300 55.00 both promising")
+    expect lone.lines().has("WELL A1 no_effect 1000 0.00 uncorrected control")
+
+    rejected = first_line(send("a", reversed_series))
+    expect rejected.starts_with("PLATE p rejected reason=reversed_controls ")
+    expect rejected.ends_with(" promising=0 doubtful=0 bias=reference reference=r")
+    expect send("a", dose_series) == series
+  })
+}
+
+test "a row with too few usable samples on the reference isn't corrected" with scenarios {
+  with_server(() => {
+    _ = send_reference("a", solvent.replace("20 10 20 20 100", "20 10 1e30 NA 100\nEXCLUDE A4"))
+    lines = send("a", dose_series).lines()
+    expect lines[0].contains(" promising=6 doubtful=3 ")
+    expect lines.has("WELL A3 sample 65 75.00 column_only promising")
+    expect lines.has("WELL A4 sample 60 60.00 column_only promising")
+    expect lines.has("WELL B3 sample 45 55.00 both doubtful")
+  })
+}
+
+test "a new reference replaces the last, and a rejected one leaves none" with scenarios {
+  with_server(() => {
+    _ = send_reference("a")
+    _ = send("a", dose_series)
+    _ = send("a", four_row_plate("REFERENCE r2", "0 7 7 7 7 100", "0 7 7 7 7 100"))
+    lines = send("a", dose_series).lines()
+    expect lines[0].ends_with(" promising=6 doubtful=0 bias=reference reference=r2")
+    expect lines.has("WELL A4 sample 60 60.00 both promising")
+
+    r3 = solvent.replace("REFERENCE r", "REFERENCE r3").replace("A1 0", "A1 100")
+    expect send("a", r3).starts_with("PLATE r3 rejected reason=poor_separation ")
+    expect lacks_reference("a")
+  })
+}
+
+test "a reference with no usable samples corrects nothing" with scenarios {
+  with_server(() => {
+    _ = send_reference("a")
+    _ = send("a", four_row_plate("REFERENCE bare", "0 NA NA NA NA 100", "0 NA NA NA NA 100"))
+    lines = send("a", dose_series).lines()
+    expect lines[0].ends_with(" bias=reference reference=bare")
+    expect lines.has("WELL A4 sample 60 60.00 uncorrected promising")
+  })
+}
+
+test "a reference is reported as a plate under own, and leaves the choice alone" with scenarios {
+  (choice, ending) = each(
+    ("own", " doubtful=0"),
+    ("none", " bias=none"),
+    ("reference", " bias=reference reference=r"),
+  )
+  with_server(() => {
+    _ = send("a", four_rows + criteria)
+    as_plate = send("a", solvent.replace("REFERENCE", "PLATE"))
+    _ = send("a", "BIAS {choice}\n")
+    expect send("a", solvent) == as_plate
+    expect send("a", solvent) == as_plate
+    expect first_line(send("a", dose_series)).ends_with(ending)
+    expect send("a", "BIAS reference\n{dose_series}").contains(" bias=reference reference=r\n")
+  })
+}
+
+test "another connection's reference is no use" with scenarios {
+  with_server(() => {
+    _ = send_reference("a")
+    _ = send("b", "{four_rows}{criteria}BIAS reference\n")
+    expect lacks_reference("b")
+    expect first_line(send("a", dose_series)).ends_with(" reference=r")
+  })
+}
+
+test "clients that send a reference of the same name at once each use their own" with scenarios {
+  with_server(() => {
+    reports = simulate(only: [], () => tasks.map_index(3, i => {
+      client = "client-{i}"
+      row_a = "0 {"{10 * i} ".repeat(4)}100"
+      _ = send_reference(client, four_row_plate("REFERENCE r", row_a, "0 0 0 0 0 100"))
+      send(client, dose_series)
+    }))
+
+    expect reports.map(text => Text(text.lines()[4])) == [
+      "WELL A4 sample 60 60.00 both promising",
+      "WELL A4 sample 60 50.00 both promising",
+      "WELL A4 sample 60 40.00 both inactive",
+    ]
+  })
+}

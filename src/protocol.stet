@@ -7,13 +7,14 @@ import ./quality { ControlCount, Criteria, Direction, ZPrimeLimit }
 import ./refusal { Refusal }
 
 // What BIAS asks for. The client's word for `left_in` is `none`.
-pub type BiasChoice = own | left_in
+pub type BiasChoice = own | left_in | reference
 
 pub type Command =
   | set_layout(Layout)
   | set_criteria(Criteria)
   | set_bias(BiasChoice)
   | begin_plate(name: Text)
+  | begin_reference(name: Text)
   | record(first: Position, readings: List<Reading?>)  // for `first` and the wells to its right
   | exclude(List<Position>)
   | end_plate
@@ -40,7 +41,9 @@ fn parse_words(words: [Str]) -> Command {
     ["CRITERIA", ..] => :set_criteria(parse_criteria(words[1..]) else fail Refusal.bad_criteria)
     ["BIAS", "own"] => :set_bias(:own)
     ["BIAS", "none"] => :set_bias(:left_in)
+    ["BIAS", "reference"] => :set_bias(:reference)
     ["PLATE", name] => :begin_plate(parse_name(name))
+    ["REFERENCE", name] => :begin_reference(parse_name(name))
     ["READ", first, _, ..] =>
       :record(parse_well(first), words[2..].map(word => parse_reading(word)))
     ["EXCLUDE", _, ..] => :exclude(words[1..].map(word => parse_well(word)))

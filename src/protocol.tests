@@ -8,6 +8,12 @@ test "BIAS takes one of its own words" {
   expect parse(each("BIAS", "BIAS rows", "BIAS none own", "BIAS None")) fails :bad_command
 }
 
+test "a reference is named as a plate is" {
+  expect parse("REFERENCE solvent-é7") == :begin_reference("solvent-é7")
+  expect parse(each("REFERENCE", "REFERENCE a b")) fails :bad_command
+  expect parse("REFERENCE a\u{85}b") fails :bad_name
+}
+
 test "criteria come in any order, and each is given once and in range" {
   line = "CRITERIA min_z_prime=0.4 full_effect=lower min_controls=8 min_score=37.5"
   expect parse(line) == :set_criteria(Criteria {
@@ -48,7 +54,9 @@ test "a plate's name may be in any script, but can't break a line" {
 }
 
 test "any line is parsed or refused" (verb: u8, rest: List<u8>) {
-  verbs = ["", "LAYOUT ", "CRITERIA ", "BIAS ", "PLATE ", "READ ", "READ A1 ", "EXCLUDE "]
+  verbs = [
+    "", "LAYOUT ", "CRITERIA ", "BIAS ", "PLATE ", "REFERENCE ", "READ ", "READ A1 ", "EXCLUDE ",
+  ]
   _ = parse(concat([verbs[verb % verbs.size], rest])) catch _ { return }
 }
 

@@ -60,6 +60,7 @@ fn bias_fields(source: BiasSource) -> Text {
   match source {
     :own => ""
     :left_in => " bias=none"
+    :reference(reference) => " bias=reference reference={reference.name}"
   }
 }
 

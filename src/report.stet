@@ -1,5 +1,5 @@
 // What the client is told about a complete plate.
-import ./bias { BiasSource }
+import ./bias { Bias, BiasSource }
 import ./layout { Role }
 import ./plate { Measurement, Plate, Reading, Well }
 import ./position { Position }
@@ -22,6 +22,7 @@ pub data Report {
   verdict: Verdict,
   z_prime: F64?,
   bias_source: BiasSource,
+  bias: Bias,  // what the samples lost
   wells: List<WellResult>,
 }
 
@@ -121,6 +122,7 @@ pub fn assess(plate: Plate) -> Report {
     verdict: analysis.verdict,
     z_prime: analysis.z_prime,
     bias_source: plate.bias_source,
+    bias: analysis.bias,
     wells: plate.wells.map(well => well_result(well, analysis, plate.criteria)),
   }
 }

@@ -15,7 +15,7 @@ pub data Score {
   correction: Correction,
 }
 
-pub data Analysis { verdict: Verdict, z_prime: F64?, scores: Map<Position, Score> }
+pub data Analysis { verdict: Verdict, z_prime: F64?, bias: Bias, scores: Map<Position, Score> }
 
 // The readings that score 0 and 100.
 data Scale { no_effect: F64, full_effect: F64 }
@@ -43,6 +43,7 @@ spec fn bias_from(source: BiasSource, scale: Scale, measurements: [Measurement])
   match source {
     :own => bias.estimate(samples_on(scale, measurements))
     :left_in => Bias { rows: Map(), columns: Map() }
+    :reference(reference) => reference.bias
   }
 }
 
@@ -94,9 +95,11 @@ pub fn analyze(measurements: [Measurement], criteria: Criteria, source: BiasSour
   controls = controls_in(measurements)
   verdict = quality.judge(controls, criteria)
   z_prime = controls.z_prime()
-  scale = scale_of(controls) else return Analysis { verdict, z_prime, scores: Map() }
+  scale = scale_of(controls)
+    else return Analysis { verdict, z_prime, bias: Bias.empty(), scores: Map() }
   plate_bias = find_bias(source, scale, measurements)
-  Analysis { verdict, z_prime, scores: score_all(measurements, scale, plate_bias) }
+  scores = score_all(measurements, scale, plate_bias)
+  Analysis { verdict, z_prime, bias: plate_bias, scores }
 }
 
 pub fn controls_in(measurements: [Measurement]) -> Controls {
@@ -130,6 +133,7 @@ fn find_bias(source: BiasSource, scale: Scale, measurements: [Measurement]) -> B
       bias.estimate(samples)
     }
     :left_in => Bias.empty()
+    :reference(reference) => reference.bias
   }
 }
 

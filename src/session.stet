@@ -1,5 +1,5 @@
 // What one connection has agreed, and what each command does to that.
-import ./bias { BiasSource }
+import ./bias { BiasSource, Reference }
 import ./layout { Layout }
 import ./plate { Plate }
 import ./protocol { BiasChoice, Command }
@@ -12,7 +12,9 @@ pub unique type Session {
   layout: Layout? = none,
   criteria: Criteria? = none,
   bias_choice: BiasChoice = :own,
+  reference: Reference? = none,
   plate: Plate? = none,
+  is_reading_reference: Bool = false,  // whether the last plate to begin was a REFERENCE
 }
   // **A plate is judged by the layout and the test that were agreed when it began.**
   claim if @plate is some(open) {
@@ -23,7 +25,7 @@ pub type Reply = nothing | layout_set(Layout) | criteria_set | bias_set | report
 
 pub fn Session.new() -> Session {
   claim result.layout is none and result.criteria is none and result.plate is none
-  claim result.bias_choice is :own
+  claim result.bias_choice is :own and result.reference is none
 
   Session {}
 }
@@ -33,7 +35,11 @@ spec fn Session.allows(self, command: Command) -> Bool {
   match command {
     :blank => true
     :set_layout(_) | :set_criteria(_) | :set_bias(_) => @plate is none
-    :begin_plate(_) => @plate is none and @layout is not none and @criteria is not none
+    :begin_plate(_) => @plate is none
+      and @layout is not none
+      and @criteria is not none
+      and (@bias_choice is not :reference or @reference is not none)
+    :begin_reference(_) => @plate is none and @layout is not none and @criteria is not none
     :record(first, readings) => @plate is some(open) and open.awaits_readings(first, readings.size)
     :exclude(positions) => @plate is some(open) and open.has_wells_at(positions)
     :end_plate => @plate is not none
@@ -45,6 +51,8 @@ spec fn Session.has_chosen(self, source: BiasSource) -> Bool {
   match source {
     :own => @bias_choice is :own
     :left_in => @bias_choice is :left_in
+    :reference(used) =>
+      @bias_choice is :reference and @reference is some(kept) and identical(used, kept)
   }
 }
 
@@ -72,19 +80,29 @@ pub fn Session.apply(edit self, command: Command) -> Reply {
     @bias_choice == old @bias_choice and not (succeeds and result is :bias_set)
   }
 
-  // Only PLATE opens a plate, which has the name that was sent and nothing from an earlier plate.
+  // Only PLATE and REFERENCE open a plate, which has the name that was sent and no earlier plate's
+  // wells. A reference is scored by its own polish, whichever choice is in force.
   claim if succeeds and command is :begin_plate(name) {
     @plate is some(open)
       and open.name == name
       and open.is_untouched()
       and @has_chosen(open.bias_source)
+      and not @is_reading_reference
+  } else if succeeds and command is :begin_reference(name) {
+    @plate is some(open)
+      and open.name == name
+      and open.is_untouched()
+      and open.bias_source is :own
+      and @is_reading_reference
   } else {
     old @plate is not none or @plate is none
   }
 
   // An open plate stays open, on the same terms, until END.
   claim if old @plate is some(before) and command is not :end_plate {
-    @plate is some(after) and after.has_same_terms(before)
+    @plate is some(after)
+      and after.has_same_terms(before)
+      and @is_reading_reference == old @is_reading_reference
   }
 
   // END reports it and closes it, and nothing else gives a report.
@@ -120,12 +138,8 @@ pub fn Session.apply(edit self, command: Command) -> Reply {
       @bias_choice = choice
       return :bias_set
     }
-    :begin_plate(name) => {
-      @check_between_plates()
-      layout = @layout else fail Refusal.no_layout
-      criteria = @criteria else fail Refusal.no_criteria
-      @plate = Plate(name, layout, criteria, @chosen_source())
-    }
+    :begin_plate(name) => @begin(name, is_reference: false)
+    :begin_reference(name) => @begin(name, is_reference: true)
     :record(first, readings) => {
       edit plate = @plate else fail Refusal.no_plate
       plate.record_from(first, readings)
@@ -136,7 +150,9 @@ pub fn Session.apply(edit self, command: Command) -> Reply {
     }
     :end_plate => {
       plate = @plate.take() else fail Refusal.no_plate
-      return :report(report.assess(plate))
+      finished = report.assess(plate)
+      if @is_reading_reference { @reference = reference_from(finished) }
+      return :report(finished)
     }
   }
 
@@ -145,11 +161,27 @@ pub fn Session.apply(edit self, command: Command) -> Reply {
 
 pub fn Session.has_open_plate(self) -> Bool { @plate is not none }
 
+fn Session.begin(edit self, name: Str, is_reference: Bool) {
+  @check_between_plates()
+  layout = @layout else fail Refusal.no_layout
+  criteria = @criteria else fail Refusal.no_criteria
+  source: BiasSource = if is_reference { :own } else { @chosen_source() }
+  @plate = Plate(name, layout, criteria, source)
+  @is_reading_reference = is_reference
+}
+
 fn Session.chosen_source(self) -> BiasSource {
   match @bias_choice {
     :own => :own
     :left_in => :left_in
+    :reference => :reference(@reference else fail Refusal.no_reference)
   }
+}
+
+// A rejected one leaves no reference at all, since the client meant to stop using the last.
+fn reference_from(finished: Report) -> Reference? {
+  if finished.verdict is not :accepted { return none }
+  Reference { name: finished.name, bias: finished.bias }
 }
 
 fn Session.check_between_plates(self) {

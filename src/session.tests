@@ -18,7 +18,7 @@ test "commands come in order" {
   expect run("LAYOUT NF NF\nPLATE p") fails :no_criteria
   expect run(agreed + each("READ A1 1", "EXCLUDE A1", "END", "PLATE p\nEND\nEND")) fails :no_plate
   expect run(
-    agreed + "PLATE p\n" + each("PLATE q", "LAYOUT NF NF", criteria, "BIAS none")
+    agreed + "PLATE p\n" + each("PLATE q", "LAYOUT NF NF", criteria, "BIAS none", "REFERENCE r")
   ) fails :plate_open
 }
 
@@ -57,4 +57,24 @@ test "a line reaches every well that it names, and no other" {
     == "1 NA 3 NA 5 6"
   expect wells.filter(well => well.status is :excluded).map(well => well.position.name()).join(" ")
     == "A2 B1 B3"
+}
+
+test "a reference needs what a plate does, and holds the session as one does" {
+  expect run("{criteria}REFERENCE r") fails :no_layout
+  expect run("LAYOUT NF NF\nREFERENCE r") fails :no_criteria
+
+  line = each("PLATE p", "REFERENCE s", "BIAS own", "LAYOUT NF NF", criteria)
+  expect run("BIAS reference\n{agreed}REFERENCE r\n{line}") fails :plate_open
+}
+
+test "a missing reference is the last reason to refuse a plate" {
+  expect run("BIAS reference\nPLATE p") fails :no_layout
+  expect run("BIAS reference\nLAYOUT NF NF\nPLATE p") fails :no_criteria
+  expect run("BIAS reference\n{agreed}PLATE p") fails :no_reference
+}
+
+const good_controls = "READ A1 0 NA 100\nREAD B1 0 NA 100\nEND\n"
+
+test "an ordinary plate never becomes the reference" {
+  expect run("{agreed}PLATE p\n{good_controls}BIAS reference\nPLATE q") fails :no_reference
 }

@@ -43,6 +43,7 @@ def check_whole_runs():
     assert b" wells=24 promising=1 doubtful=0\n" in printed
     assert run_client(b"") == (0, b"")
     assert run_client(b"BIAS none\n") == (0, b"OK\n")
+    assert run_client(AGREED + b"REFERENCE r\nEND\n")[0] == 0
     assert run_client(b"END\n") == (1, b"ERROR no_plate line 1: send PLATE first\n")
 
 

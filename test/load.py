@@ -56,6 +56,7 @@ def check_endings():
     agreed = f"LAYOUT NF NF\n{CRITERIA}"
     assert exchange(agreed)[-1] == "OK"
     assert exchange(f"{agreed}PLATE p\n")[-1].startswith("ERROR unfinished line 4:")
+    assert exchange(f"{agreed}REFERENCE r\n")[-1].startswith("ERROR unfinished line 4:")
     assert exchange("LAYOUT NF NF")[-1].startswith("ERROR unfinished line 1:")
 
     # The error reaches a client that's still streaming.
