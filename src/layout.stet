@@ -105,6 +105,10 @@ fn parse_role(letter: u8) -> Role {
 
 pub fn Layout.count(self, role: Role) -> Size { @roles.count(each => each == role) }
 
+pub fn Layout.has_same_size(self, other: Layout) -> Bool {
+  @rows == other.rows and @columns == other.columns
+}
+
 // Returns the position of the well whose role is `roles[index]`.
 pub fn Layout.position_at(self, index: Size) -> Position {
   require index < @roles.size

@@ -472,3 +472,29 @@ test "clients that send a reference of the same name at once each use their own"
     ]
   })
 }
+
+test "new letters or a new minimum score keep the reference, but a new test doesn't"
+    with scenarios {
+  same_test = "CRITERIA min_score=60 min_z_prime=0.50 min_controls=2 full_effect=higher\n"
+  with_server(() => {
+    _ = send_reference("a")
+    _ = send("a", dose_series)
+    _ = send("a", "LAYOUT NSSSSF NSSSSF NSSSSF NXXXXF\n{same_test}")
+    expect first_line(send("a", dose_series))
+      .ends_with(" promising=3 doubtful=0 bias=reference reference=r")
+
+    (agreed, changed) = each(("0.5", "0.6"), ("controls=2", "controls=3"), ("higher", "lower"))
+    expect send("a", criteria.replace(agreed, changed) + criteria) == "OK\nOK\n"
+    expect lacks_reference("a")
+  })
+}
+
+test "a layout of another size discards the reference for good" with scenarios {
+  other_size = each("NSSSSF ".repeat(3), "NSSSSSF ".repeat(4), "NSSF ".repeat(6))
+  with_server(() => {
+    _ = send_reference("a")
+    _ = send("a", dose_series)
+    _ = send("a", "LAYOUT {other_size}\n{four_rows}")
+    expect lacks_reference("a")
+  })
+}

@@ -18,6 +18,13 @@ pub data Criteria {
   min_score: F64,  // for a sample to be promising
 }
 
+// Whether both ask the same of a plate's controls. The minimum score has no part in that.
+pub fn Criteria.has_same_test(self, other: Criteria) -> Bool {
+  @full_effect == other.full_effect
+    and @min_controls == other.min_controls
+    and @min_z_prime == other.min_z_prime
+}
+
 // The readings of a plate's usable controls.
 pub data Controls { no_effect: List<F64>, full_effect: List<F64> }
 

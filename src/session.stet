@@ -125,11 +125,13 @@ pub fn Session.apply(edit self, command: Command) -> Reply {
     :blank => {}
     :set_layout(layout) => {
       @check_between_plates()
+      if @layout is some(last) and not last.has_same_size(layout) { @reference = none }
       @layout = layout
       return :layout_set(layout)
     }
     :set_criteria(criteria) => {
       @check_between_plates()
+      if @criteria is some(last) and not last.has_same_test(criteria) { @reference = none }
       @criteria = criteria
       return :criteria_set
     }

@@ -78,3 +78,65 @@ const good_controls = "READ A1 0 NA 100\nREAD B1 0 NA 100\nEND\n"
 test "an ordinary plate never becomes the reference" {
   expect run("{agreed}PLATE p\n{good_controls}BIAS reference\nPLATE q") fails :no_reference
 }
+
+test "a minimum Z′ of -0 is the same test as one of 0" {
+  first = agreed.replace("0.5", "0") + "BIAS reference\nREFERENCE r\n{good_controls}"
+  reports = run(first + criteria.replace("0.5", "-0") + "PLATE p\nEND")
+  expect reports[1].bias_source is :reference(_)
+}
+
+// Each step but a reference or a plate switches one of the terms between two values.
+type Step =
+  | good_reference
+  | bad_reference
+  | plate
+  | rows
+  | columns
+  | letters
+  | direction
+  | min_controls
+  | min_z_prime
+  | min_score
+
+fn terms_after(steps: [Step]) -> Text {
+  row = if is_switched(steps, :letters) { "FSSSN" } else { "NSSSF" }
+  rows = "{row}{if is_switched(steps, :columns) { "S" } else { "" }} "
+  "LAYOUT {rows.repeat(if is_switched(steps, :rows) { 4 } else { 3 })}\nCRITERIA "
+    + "full_effect={if is_switched(steps, :direction) { "lower" } else { "higher" }} "
+    + "min_controls={if is_switched(steps, :min_controls) { 3 } else { 2 }} "
+    + "min_z_prime={if is_switched(steps, :min_z_prime) { 0.6 } else { 0.5 }} "
+    + "min_score={if is_switched(steps, :min_score) { 60 } else { 50 }}\n"
+}
+
+fn is_switched(steps: [Step], term: Step) -> Bool { steps.count(step => step == term) % 2 == 1 }
+
+// A plate that passes after those steps, and whose second column reads `bias` points too high.
+fn readings_after(steps: [Step], bias: Int) -> Text {
+  sign = if is_switched(steps, :direction) { -1 } else { 1 }
+  (left, right) = if is_switched(steps, :letters) { (100 * sign, 0) } else { (0, 100 * sign) }
+  "A B C".words().map(row => "READ {row}1 {left} {bias * sign} 0 0 {right}\n").join("") + "END\n"
+}
+
+test "whatever came before, only the last reference is used, and only if it still stands" (
+  steps: [Step; 6],
+) {
+  var lines = terms_after([])
+  for at, step in steps {
+    lines += match step {
+      :good_reference => "REFERENCE r{at}\n{readings_after(steps[..at], at + 1)}"
+      :bad_reference => "REFERENCE r{at}\nEND\n"
+      :plate => "PLATE p{at}\n{readings_after(steps[..at], 77)}"
+      else => terms_after(steps[..at + 1])
+    }
+  }
+
+  lines += "BIAS reference\nPLATE last\n{readings_after(steps, 0)}"
+  last_change = steps.find_last_where(step => step is not :plate | :letters | :min_score)
+  if last_change is some(at) and steps[at] is :good_reference {
+    last = run(lines).last() else panic("there's no report")
+    expect last.bias_source is :reference(used) and used.name == "r{at}"
+    expect last.wells[1].score?.percent == F64(-at - 1)
+  } else {
+    expect run(lines) fails :no_reference
+  }
+}
