@@ -45,11 +45,29 @@ def stream_plates(client):
     assert promising == [f"{ROWS[client]}{client + 2}"] * PLATES, promising
 
 
+def stream_against_reference(client):
+    """Each client's plates are all active, and have a bright row in a place of their own."""
+
+    def reads(level):
+        samples = [f"{level + 30 * (row == client)} " * 94 for row in range(64)]
+        return "".join(f"READ {letters}1 0 {row}100\n" for letters, row in zip(ROWS, samples))
+
+    plates = f"PLATE p\n{reads(60)}END\n" * PLATES
+    lines = exchange(f"{LARGEST}BIAS reference\nREFERENCE r\n{reads(0)}END\n{plates}")
+    assert len(lines) == 3 + (1 + PLATES) * (6144 + 2)
+    assert sum(line.endswith(" 60.00 both promising") for line in lines) == PLATES * 64 * 94
+
+
 def check_longest_report():
     """The widest readings on the narrowest scale have the longest scores."""
     row = f"1e-30 {'-1.2345678901234567e29 ' * 94} 1.0000000000000003e-30"
     reads = "".join(f"READ {letters}1 {row}\n" for letters in ROWS)
     assert exchange(f"{LARGEST}PLATE {'p' * 16000}\n{reads}END\n")[-1] == f"END {'p' * 16000}"
+
+    # A reference adds its own name, and as wide a bias.
+    reference = f"REFERENCE {'r' * 16000}\n{reads.replace('-1.2', '1.2', 94)}END\n"
+    lines = exchange(f"{LARGEST}BIAS reference\n{reference}PLATE {'p' * 16000}\n{reads}END\n")
+    assert lines[-6146].endswith(f" reference={'r' * 16000}") and lines[-1] == f"END {'p' * 16000}"
 
 
 def check_endings():
@@ -71,6 +89,7 @@ def main():
             server.stdout.readline()
             with ThreadPoolExecutor(CLIENTS) as pool:
                 list(pool.map(stream_plates, range(CLIENTS)))
+                list(pool.map(stream_against_reference, range(CLIENTS)))
             check_longest_report()
             check_endings()
         finally:

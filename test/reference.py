@@ -60,10 +60,11 @@ def polish(scores):
     return [{key: axis[key] - median(axis.values()) for key in axis} for axis in effects]
 
 
-def model(layout, usable, criteria):
-    """Returns the reason for rejecting the plate, its Z', and each well's scores.
+def model(layout, usable, criteria, given_bias):
+    """Returns the reason for rejecting the plate, its Z', each well's scores, and the bias removed.
 
-    Those are its score, the name of its correction, and its uncorrected score.
+    A well has its score, the name of its correction, and its uncorrected score. The plate is
+    polished if `given_bias` is None.
     """
     low, high = ([usable[well] for well in usable if layout[well] == kind] for kind in "NF")
     z_prime = None
@@ -78,17 +79,17 @@ def model(layout, usable, criteria):
     else:
         reason = "none"
     if not low or not high:
-        return reason, z_prime, {}
+        return reason, z_prime, {}, None
 
     zero, full = median(low), median(high)
     percent = {well: 100 * (value - zero) / (full - zero) for well, value in usable.items()}
     samples = {well: percent[well] for well in usable if layout[well] == "S"}
-    rows, columns = polish(samples)
+    rows, columns = polish(samples) if given_bias is None else given_bias
     scores = {well: (percent[well], "uncorrected", percent[well]) for well in usable}
     for row, column in samples:
         score = samples[row, column] - rows.get(row, 0) - columns.get(column, 0)
         scores[row, column] = score, CORRECTIONS[row in rows][column in columns], samples[row, column]
-    return reason, z_prime, scores
+    return reason, z_prime, scores, (rows, columns)
 
 
 def name(well):
@@ -117,7 +118,8 @@ def exclude_lines(rng, excluded):
     return [f"EXCLUDE {' '.join(names[at : at + width])}" for at in range(0, len(names), width)]
 
 
-def check_plate(stream, rng, rows, columns):
+def make_terms(rng, rows, columns):
+    """Returns a layout, how far full effect reads from no effect, and criteria."""
     layout = make_layout(rng, rows, columns)
     window = rng.choice([1, -1]) * 10 ** rng.uniform(-9, 9)
     criteria = {
@@ -126,6 +128,13 @@ def check_plate(stream, rng, rows, columns):
         "min_z_prime": rng.choice([0, 0.4, 0.4, 0.8]),
         "min_score": rng.choice([-1.5, 0, 50, 50, 90]),
     }
+    return layout, window, criteria
+
+
+def check_plate(stream, rng, terms, command="PLATE", given_bias=None, ending=""):
+    """Returns the reason for rejecting the plate, the count of each status, and the bias removed."""
+    layout, window, criteria = terms
+    rows, columns = (last + 1 for last in max(layout))
     readings = make_readings(rng, layout, window)
     excluded = {well for well in layout if rng.random() < 0.04}
     readings.update({well: 1e25 for well in excluded if rng.random() < 0.5})
@@ -135,13 +144,15 @@ def check_plate(stream, rng, rows, columns):
     rng.shuffle(body)
     words = ["".join(layout[row, column] for column in range(columns)) for row in range(rows)]
     settings = rng.sample([f"{key}={value}" for key, value in criteria.items()], 4)
-    head = [f"LAYOUT {' '.join(words)}", f"CRITERIA {' '.join(settings)}", "PLATE p"]
+    head = [f"LAYOUT {' '.join(words)}", f"CRITERIA {' '.join(settings)}", f"{command} p"]
     stream.write("\n".join(head + body + ["END\n"]))
     stream.flush()
     assert stream.readline().startswith("OK rows=") and stream.readline() == "OK\n"
 
-    reason, z_prime, scores = model(layout, usable, criteria)
-    _, _, verdict, *fields = stream.readline().split()
+    reason, z_prime, scores, bias = model(layout, usable, criteria, given_bias)
+    first_line = stream.readline()
+    assert first_line.endswith(f"{ending}\n"), first_line
+    _, _, verdict, *fields = first_line.removesuffix(f"{ending}\n").split()
     header = dict(field.split("=") for field in fields)
     assert (verdict, header["reason"]) == ("accepted" if reason == "none" else "rejected", reason)
     assert header["z_prime"] == "NA" if z_prime is None else abs(float(header["z_prime"]) - z_prime) < 1e-9
@@ -174,7 +185,27 @@ def check_plate(stream, rng, rows, columns):
     assert list(header)[-3:] == ["wells", "promising", "doubtful"]
     assert (int(header["wells"]), int(header["promising"])) == (len(layout), statuses["promising"])
     assert int(header["doubtful"]) == statuses["doubtful"]
-    return reason, statuses
+    return reason, statuses, bias
+
+
+def check_choices(stream, rng, rows, columns):
+    """Sends a reference, and a plate under each choice. Returns whether the reference was used."""
+    terms = _, window, criteria = make_terms(rng, rows, columns)
+    reason, _, bias = check_plate(stream, rng, terms, "REFERENCE")
+    choices = [("own", None, ""), ("none", ({}, {}), " bias=none")]
+    if reason == "none":
+        choices.append(("reference", bias, " bias=reference reference=p"))
+
+    for choice, given_bias, ending in rng.sample(choices, len(choices)):
+        stream.write(f"BIAS {choice}\n")
+        stream.flush()
+        assert stream.readline() == "OK\n"
+
+        # None of these changes discards the reference.
+        layout = make_layout(rng, rows, columns)
+        terms = layout, window * rng.uniform(0.1, 10), criteria | {"min_score": rng.choice([0, 50])}
+        check_plate(stream, rng, terms, "PLATE", given_bias, ending)
+    return reason == "none"
 
 
 def main():
@@ -186,11 +217,15 @@ def main():
             stream = socket.create_connection(("127.0.0.1", port), timeout=60).makefile("rw")
             shapes = [(2, 3), (4, 6), (8, 12), (16, 24)] * 100 + [(32, 48), (64, 96)] * 4
             rng = random.Random(1)
-            results = [check_plate(stream, rng, *shape) for shape in shapes]
-            reasons = {reason for reason, _ in results}
+            results = [check_plate(stream, rng, make_terms(rng, *shape)) for shape in shapes]
+            reasons = {reason for reason, _, _ in results}
             assert len(reasons) == 4, f"some verdict was never tried: {reasons}"
-            statuses = {status for _, counts in results for status in counts}
+            statuses = {status for _, counts, _ in results for status in counts}
             assert len(statuses) == 7, f"some status was never tried: {statuses}"
+
+            shapes = [(2, 3), (4, 6), (8, 12), (16, 24)] * 40 + [(64, 96)] * 3
+            used = sum(check_choices(stream, rng, *shape) for shape in shapes)
+            assert used >= 40, f"only {used} references were accepted"
         finally:
             server.terminate()
 
