@@ -114,6 +114,17 @@ pub fn assess(plate: Plate) -> Report {
     }
   }
 
+  // Under BIAS none, each score is the uncorrected one, so no well is doubtful.
+  claim if plate.bias_source is :left_in {
+    every well in result.wells {
+      well.status is not :doubtful
+        and if well.score is some(score) {
+          identical(score.percent, score.uncorrected_percent) and score.correction is :uncorrected
+        }
+    }
+  }
+
+  claim scoring.is_bias_of(result.bias, plate.measurements(), plate.bias_source)
   claim result.name == plate.name and identical(result.bias_source, plate.bias_source)
 
   analysis = scoring.analyze(plate.measurements(), plate.criteria, plate.bias_source)
@@ -207,7 +218,7 @@ spec fn is_usable(well: Well) -> Bool {
 
 // **Missing or excluded wells never influence another well's score.** Two plates that have the same
 // usable wells get the same results, whatever their other wells read, whatever those are for, and
-// however many of them there are.
+// however many of them there are. As references, they'd pass on the same bias.
 pub proof fn only_usable_wells_count(a: Plate, b: Plate) {
   require identical(a.criteria, b.criteria), identical(a.bias_source, b.bias_source)
   require identical(
@@ -218,6 +229,7 @@ pub proof fn only_usable_wells_count(a: Plate, b: Plate) {
   claim if assess(a) returns first and assess(b) returns second {
     first.verdict == second.verdict
       and identical(first.z_prime, second.z_prime)
+      and identical(first.bias, second.bias)
       and every i in 0..a.wells.size {
         every j in 0..b.wells.size {
           if identical(a.wells[i], b.wells[j]) { identical(first.wells[i], second.wells[j]) }
@@ -238,4 +250,38 @@ proof fn measures_usable_wells(wells: [Well]) {
   )
 
   if wells.size > 0 { measures_usable_wells(wells[..wells.size - 1]) }
+}
+
+// **Unless a plate is polished, what one sample reads never changes another well's result.** Any
+// number of samples may read differently on these two plates, or be missing or excluded on one.
+pub proof fn samples_stand_alone(a: Plate, b: Plate) {
+  require a.has_same_terms(b), a.bias_source is not :own
+  require differ_only_in_samples(a.wells, b.wells)
+
+  claim if assess(a) returns first and assess(b) returns second {
+    every at, well in a.wells {
+      if identical(well, b.wells[at]) { identical(first.wells[at], second.wells[at]) }
+    }
+  }
+
+  // The verdict and the scale come from the controls, which are the same on both.
+  tests_the_usable_controls(a)
+  tests_the_usable_controls(b)
+  have_same_controls(a.wells, b.wells, :no_effect)
+  have_same_controls(a.wells, b.wells, :full_effect)
+  prove identical(scoring.controls_in(a.measurements()), scoring.controls_in(b.measurements()))
+}
+
+spec fn differ_only_in_samples(a: [Well], b: [Well]) -> Bool {
+  a.size == b.size and every at, well in a {
+    identical(well, b[at]) or (well.role is :sample and b[at].role is :sample)
+  }
+}
+
+proof fn have_same_controls(a: [Well], b: [Well], role: Role) {
+  require differ_only_in_samples(a, b), role is not :sample
+
+  claim identical(usable_readings(a, role), usable_readings(b, role))
+
+  if a.size > 0 { have_same_controls(a[..a.size - 1], b[..b.size - 1], role) }
 }

@@ -27,15 +27,15 @@ pub spec fn is_scored(
   measurements: [Measurement],
   source: BiasSource,
 ) -> Bool {
-  controls = controls_in(measurements)
-  if controls.no_effect.size == 0 or controls.full_effect.size == 0 { return found is none }
-  scale = Scale {
-    no_effect: stats.median(controls.no_effect),
-    full_effect: stats.median(controls.full_effect),
-  }
-
-  if scale.no_effect == scale.full_effect { return found is none }
+  scale = defined_scale(controls_in(measurements)) else return found is none
   found is some(score) and is_score_of(score, well, scale, bias_from(source, scale, measurements))
+}
+
+// Whether `found` is the bias that a plate's samples should lose, if its controls give a scale.
+pub spec fn is_bias_of(found: Bias, measurements: [Measurement], source: BiasSource) -> Bool {
+  scale = defined_scale(controls_in(measurements))
+    else return found.rows.is_empty() and found.columns.is_empty()
+  identical(found, bias_from(source, scale, measurements))
 }
 
 // How much bias a plate has of its own is left to `bias.estimate`, which is given just the samples.
@@ -49,13 +49,17 @@ spec fn bias_from(source: BiasSource, scale: Scale, measurements: [Measurement])
 
 // Whether a reading scores the minimum on the controls' scale, before any bias is removed.
 pub spec fn reaches_uncorrected(reading: F64, controls: Controls, min_score: F64) -> Bool {
-  if controls.no_effect.size == 0 or controls.full_effect.size == 0 { return false }
+  defined_scale(controls) is some(scale) and percent_on(scale, reading).round_to(2) >= min_score
+}
+
+spec fn defined_scale(controls: Controls) -> Scale? {
+  if controls.no_effect.size == 0 or controls.full_effect.size == 0 { return none }
   scale = Scale {
     no_effect: stats.median(controls.no_effect),
     full_effect: stats.median(controls.full_effect),
   }
 
-  scale.no_effect != scale.full_effect and percent_on(scale, reading).round_to(2) >= min_score
+  if scale.no_effect == scale.full_effect { none } else { scale }
 }
 
 spec fn percent_on(scale: Scale, reading: F64) -> F64 {
@@ -88,6 +92,7 @@ pub fn analyze(measurements: [Measurement], criteria: Criteria, source: BiasSour
     }
   }
 
+  claim is_bias_of(result.bias, measurements, source)
   claim every position, _ in result.scores {
     any each in measurements { each.position == position }
   }

@@ -6,6 +6,7 @@ import ./protocol { BiasChoice, Command }
 import ./quality { Criteria }
 import ./refusal { Refusal }
 import ./report { Report }
+import ./scoring
 
 // It can't be copied, so a command can't be undone, or lost on a copy.
 pub unique type Session {
@@ -15,11 +16,44 @@ pub unique type Session {
   reference: Reference? = none,
   plate: Plate? = none,
   is_reading_reference: Bool = false,  // whether the last plate to begin was a REFERENCE
+  last_reference: ProofOnly<Plate?> = proof_only(none),  // the last to end, whatever its verdict
 }
   // **A plate is judged by the layout and the test that were agreed when it began.**
   claim if @plate is some(open) {
     @layout == open.layout and @criteria is some(agreed) and identical(agreed, open.criteria)
   }
+
+  // **A plate is never corrected by a reference that was rejected or replaced,** or that was read
+  // at another size or under another test.
+  claim if @plate is some(open) and open.bias_source is :reference(used) {
+    @reference is some(kept) and identical(used, kept)
+  }
+
+  claim if @reference is some(kept) {
+    @last_reference is some(origin)
+      and is_made_from(kept, origin)
+      and @layout is some(layout)
+      and is_same_size(layout, origin.layout)
+      and @criteria is some(agreed)
+      and is_same_test(agreed, origin.criteria)
+  }
+
+  claim if @plate is some(open) and @is_reading_reference { open.bias_source is :own }
+
+// Whether `origin` passed its test, and the reference has its name and what its own polish found.
+spec fn is_made_from(reference: Reference, origin: Plate) -> Bool {
+  report.passes_test(origin)
+    and reference.name == origin.name
+    and scoring.is_bias_of(reference.bias, origin.measurements(), :own)
+}
+
+spec fn is_same_size(a: Layout, b: Layout) -> Bool { a.rows == b.rows and a.columns == b.columns }
+
+spec fn is_same_test(a: Criteria, b: Criteria) -> Bool {
+  a.full_effect == b.full_effect
+    and a.min_controls == b.min_controls
+    and a.min_z_prime == b.min_z_prime
+}
 
 pub type Reply = nothing | layout_set(Layout) | criteria_set | bias_set | report(Report)
 
@@ -43,6 +77,14 @@ spec fn Session.allows(self, command: Command) -> Bool {
     :record(first, readings) => @plate is some(open) and open.awaits_readings(first, readings.size)
     :exclude(positions) => @plate is some(open) and open.has_wells_at(positions)
     :end_plate => @plate is not none
+  }
+}
+
+spec fn Session.loses_reference_to(self, command: Command) -> Bool {
+  match command {
+    :set_layout(sent) => @layout is some(last) and not is_same_size(last, sent)
+    :set_criteria(sent) => @criteria is some(last) and not is_same_test(last, sent)
+    else => false
   }
 }
 
@@ -111,6 +153,16 @@ pub fn Session.apply(edit self, command: Command) -> Reply {
     @plate is none and old @plate is some(ended) and identical(sent, report.assess(ended))
   }
 
+  // The END of a reference puts it in place of the last, or leaves none if it's rejected. Nothing
+  // else gives a reference, so **one that's discarded never comes back.**
+  claim if command is :end_plate and old @is_reading_reference and old @plate is some(ended) {
+    identical(@last_reference, old @plate) and (@reference is not none) == report.passes_test(ended)
+  } else if succeeds and (old self).loses_reference_to(command) {
+    identical(@last_reference, old @last_reference) and @reference is none
+  } else {
+    identical(@last_reference, old @last_reference) and identical(@reference, old @reference)
+  }
+
   // **A reading is never dropped or replaced, and nor is an exclusion.** READ and EXCLUDE change
   // just the wells that they name, and no other command changes any, even if it's refused.
   claim if old @plate is some(before) and @plate is some(after) {
@@ -153,7 +205,11 @@ pub fn Session.apply(edit self, command: Command) -> Reply {
     :end_plate => {
       plate = @plate.take() else fail Refusal.no_plate
       finished = report.assess(plate)
-      if @is_reading_reference { @reference = reference_from(finished) }
+      if @is_reading_reference {
+        @reference = reference_from(finished)
+        @last_reference = proof_only(plate)
+      }
+
       return :report(finished)
     }
   }
