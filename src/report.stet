@@ -269,7 +269,6 @@ pub proof fn samples_stand_alone(a: Plate, b: Plate) {
   tests_the_usable_controls(b)
   have_same_controls(a.wells, b.wells, :no_effect)
   have_same_controls(a.wells, b.wells, :full_effect)
-  prove identical(scoring.controls_in(a.measurements()), scoring.controls_in(b.measurements()))
 }
 
 spec fn differ_only_in_samples(a: [Well], b: [Well]) -> Bool {

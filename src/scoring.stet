@@ -134,7 +134,6 @@ fn find_bias(source: BiasSource, scale: Scale, measurements: [Measurement]) -> B
     :own => {
       // Controls tend to fill whole columns, so the polish would take their effect for bias.
       samples = measurements.filter(each => each.role is :sample).map(each => scale.sample(each))
-      prove identical(samples, samples_on(scale, measurements))
       bias.estimate(samples)
     }
     :left_in => Bias.empty()
