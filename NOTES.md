@@ -27,7 +27,8 @@ None.
     another connection. A `LAYOUT` of another size discards it, and so does a `CRITERIA` that changes
     `full_effect`, `min_controls` or `min_z_prime`.
 13. A `REFERENCE` gets the report that `PLATE` would under `BIAS own`, whichever choice is in force.
-14. A client that sends neither `BIAS` nor `REFERENCE` gets `own`, and its replies never mention either.
+14. A client that sends neither `BIAS` nor `REFERENCE` gets `own`, where a `PLATE` line ends at its
+    counts.
 
 ## Other rules
 

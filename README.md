@@ -2,8 +2,9 @@
 
 A TCP server that turns streamed plate readings into scores against each plate's own controls. It
 rejects a plate whose controls don't separate, removes row and column bias by median polish, and
-names the promising wells. It saves nothing and has no sign-in, and connections share nothing.
-It's meant for a trusted network, where one address may hold every connection.
+names the promising wells. It can take the bias from a reference plate instead, or leave it in. It
+saves nothing and has no sign-in, and connections share nothing. It's meant for a trusted network,
+where one address may hold every connection.
 
 ## Running it
 
@@ -47,7 +48,9 @@ number of plates, one at a time. Either can be sent again between plates.
 |-|-|-|
 | `LAYOUT row…` | A word for each row, and a letter for each well: `S` sample, `N` no-effect control, `F` full-effect control, `X` unused. Up to 64 rows of 96, with at least two `N` and two `F`. | `OK`, with counts |
 | `CRITERIA …` | The agreed test, with all four of `full_effect` (`higher` or `lower` than no effect), `min_controls` (2 or more, of each kind), `min_z_prime` (0 to 1) and `min_score`. | `OK` |
+| `BIAS own`, `BIAS none` or `BIAS reference` | Chooses the bias that later plates lose (see below). It can be sent at any time outside a plate. | `OK` |
 | `PLATE name` | Begins a plate. | none |
+| `REFERENCE name` | Begins a reference plate, which is read and ended like any other. | none |
 | `READ well value…` | Reads that well, and further values go to the wells on its right. A value is `NA`, 0, or from 1e-30 to 1e30 of either sign. Wells come in any order, each at most once. | none |
 | `EXCLUDE well…` | Leaves wells out of this plate, before or after they're read. | none |
 | `END` | Completes the plate. Any well that wasn't read is missing. | the report |
@@ -62,6 +65,8 @@ A report is a `PLATE` line, a `WELL` line for each well in row order, and an `EN
 
 - **reason** is `none`, `too_few_controls`, `poor_separation` or `reversed_controls`.
 - **promising** and **doubtful** count the wells with each status. Both are 0 on a rejected plate.
+- Under `BIAS none` the `PLATE` line then ends with `bias=none`, and under `BIAS reference` with
+  `bias=reference reference=NAME`, even if the plate is rejected. A reference's own line has neither.
 - **correction** is the bias that was removed: `both`, `row_only`, `column_only` or `uncorrected`.
 - **status** is `promising`, `doubtful` (only the correction lifted it to the minimum), `inactive`,
   `unreliable` (a sample on a rejected plate), `control`, `missing` or `excluded`.
@@ -69,8 +74,9 @@ A report is a `PLATE` line, a `WELL` line for each well in row order, and an `EN
 
 **Any error closes the connection,** so that no plate is scored from input that was only partly
 understood. The last line is `ERROR code` and an explanation, which gives the number of a refused
-line. Reports that came before it stand. Connect again, and resend from the layout on. The server
-also hangs up after an hour of silence, or a minute of it within a line, and when it shuts down.
+line. Reports that came before it stand. Connect again, and resend from the layout on, with any
+`BIAS` and reference. The server also hangs up after an hour of silence, or a minute of it within a
+line, and when it shuts down.
 
 **A report is whole only once its `END` line has arrived.** If the server is killed, or gives up on
 a client that's behind with its reading, a reply can stop anywhere, with no `ERROR` line.
@@ -91,7 +97,8 @@ Only usable wells take part: those that were read, and are neither excluded nor 
 3. **The bias.** Row and column medians are subtracted from the samples until they settle, or for
    100 rounds (Tukey's median polish). Each sample's score then loses the amount by which its row
    and its column differ from the median row and column. Controls aren't corrected, and nor is a row
-   or a column with fewer than three usable samples.
+   or a column with fewer than three usable samples. That's `BIAS own`, and the next section has the
+   other choices.
 4. **The result.** A sample's *uncorrected score* is its own reading on the scale, before any bias is
    removed. Both scores are rounded to two places. A sample on an accepted plate is **promising** if
    both are at least the minimum, and **doubtful** if its score is but its uncorrected score isn't.
@@ -111,6 +118,73 @@ The readings can't tell a biased line from a line of active compounds, so the ru
 And on a plate with many gaps, the polish can occasionally leave 20 points of bias or more behind.
 The report doesn't flag that.
 
+## Choosing the bias
+
+| Choice | What a sample loses | When to use it |
+|-|-|-|
+| `BIAS own` | The bias that its own plate's polish finds. Every connection starts with this. | For a screen, where most samples in each row and column are inactive. |
+| `BIAS reference` | The bias that the reference's polish found for its row and column. | For retests, dose series and other plates full of actives, if you've run a plate of solvent in the same way. |
+| `BIAS none` | Nothing. Its score is its uncorrected score, so it's never doubtful. | For such plates if you have no reference, or know that there's little bias. |
+
+Under every choice, a plate's verdict, Z′ and scale come from its own controls.
+
+A reference is a plate whose sample wells hold only solvent. Its report is what `PLATE` would give
+under `own`, and sending it doesn't change the choice. Its bias is kept in score points, unrounded,
+and without its overall level. A row or a column is corrected just when it had three usable samples
+or more on the reference, however few it has on the later plate.
+
+An accepted reference serves any number of plates on its connection, until one of these is sent:
+
+- Another reference. That replaces it if it's accepted, and leaves none if it's rejected.
+- A `LAYOUT` with a different number of rows or columns. Its letters don't matter.
+- A `CRITERIA` that changes `full_effect`, `min_controls` or `min_z_prime`.
+
+A discarded reference never comes back. Under `BIAS reference` with no reference, `PLATE` is refused
+as `no_reference`.
+
+**Later plates are supposed to have the reference's bias, and nothing checks that.** If theirs is
+different, they lose bias that they don't have and keep what they do, and the report doesn't flag it.
+
+With the server running:
+
+    python3 example/send.py 127.0.0.1 7400 < example/reference.txt
+
+That sends a reference whose row A reads 20 too high and whose column 3 reads 10 too low, and then a
+dose series with the same bias:
+
+    LAYOUT NSSSSF NSSSSF NSSSSF NSSSSF
+    CRITERIA full_effect=higher min_controls=2 min_z_prime=0.5 min_score=50
+    BIAS reference
+    REFERENCE solvent
+    READ A1 0  20  10 20 20 100
+    READ B1 0   0 -10  0  0 100
+    READ C1 0   0 -10  0  0 100
+    READ D1 0   0 -10  0  0 100
+    END
+    PLATE doses
+    READ A1 0 110  65 60 20 100
+    READ B1 0  90  45 40  0 100
+    READ C1 0  90  45 40  0 100
+    READ D1 0  90  45 40  0 100
+    END
+
+Every row of the series scores 90, 55, 40 and 0, where under `own` every sample would score 42.50.
+Most of the wells are left out here:
+
+    OK rows=4 columns=6 sample=16 no_effect=4 full_effect=4 unused=0
+    OK
+    OK
+    PLATE solvent accepted reason=none z_prime=1 wells=24 promising=0 doubtful=0
+    WELL A2 sample 20 0.00 both inactive
+    END solvent
+    PLATE doses accepted reason=none z_prime=1 wells=24 promising=5 doubtful=3 bias=reference reference=solvent
+    WELL A2 sample 110 90.00 both promising
+    WELL A3 sample 65 55.00 both promising
+    WELL A4 sample 60 40.00 both inactive
+    WELL A5 sample 20 0.00 both inactive
+    WELL B3 sample 45 55.00 both doubtful
+    END doses
+
 ## What's proved, and what's tested
 
 The proofs follow a line from when it's read to when its reply is handed to the connection. They
@@ -123,13 +197,18 @@ What's sent:
 
 - A line is taken exactly when it fits the limit on size, and is a well-formed command that's allowed
   at that point.
-- `LAYOUT` and `CRITERIA` put in force what was sent, and each letter gives the role of the well in
-  its place. A well's name means that well and no other.
+- `LAYOUT`, `CRITERIA` and `BIAS` put in force what was sent, and each letter gives the role of the
+  well in its place. A well's name means that well and no other. A connection starts with `own` and
+  no reference.
 - A `READ` that's taken puts each value in its own well, and is refused if any of those wells has
   been read. An `EXCLUDE` that's taken leaves out every well that it names, and changes no reading.
   Neither touches another well, and no other command changes an open plate's wells.
-- A plate begins empty, and its layout and criteria can't change while it's open. `END` reports the
-  open plate and closes it.
+- A plate begins empty, and its layout, criteria and source of bias can't change while it's open.
+  `END` reports the open plate and closes it.
+- A `PLATE` follows the choice of `BIAS`, and a `REFERENCE` is reported as a plate is under `own`.
+- A plate is only ever corrected by the last reference that its connection ended, with the bias that
+  that one's polish found. It's kept just if it passed its test, and just until the size or the
+  controls' test changes.
 - A connection carries out each line once and in order, and none after a refused one. A refused line
   may have been partly recorded, but that plate is never reported. Unless a read or a write fails,
   each reply is sent once, and a refused line gets an error. So does input that ends with a plate
@@ -145,15 +224,18 @@ What's reported:
   uncorrected score does too, and otherwise doubtful. No other well is either. Each other status is
   given just when the protocol says.
 - Missing and excluded wells have no score, and influence nothing. Two plates with the same usable
-  wells and criteria get the same verdict and Z′, and the same result for each of those wells.
+  wells, criteria and source of bias get the same verdict and Z′, and the same result for each of
+  those wells. As references, they pass on the same bias.
+- Under `none` or `reference`, what one sample of a `PLATE` reads never changes another well's score
+  or status. Under `none`, each score is the uncorrected one, and no well is doubtful.
 - A usable well has a score exactly when the controls give a scale. The score is its own reading on
   that scale, less the bias that was found for its own row and column if it's a sample, rounded to
-  two places. Just the rows and columns with three usable samples or more are corrected. **How much
-  bias they have is only tested.**
+  two places. Just the rows and columns with three usable samples or more on the plate that was
+  polished are corrected. **How much bias they have is only tested.**
 - The median of any list of numbers is halfway between its middle values.
 - A report has every well of the layout exactly once, with its own position, role and reading.
-- The text of a reply gives just what was worked out: the `PLATE` line's name, verdict, reason, Z′
-  and counts, every field of each `WELL` line, and the counts after `LAYOUT`.
+- The text of a reply gives just what was worked out: the `PLATE` line's name, verdict, reason, Z′,
+  counts and ending, every field of each `WELL` line, and the counts after `LAYOUT`.
 
 No index, conversion or sum of whole numbers in this program's code can panic, short of a count
 that passes 2^63.
@@ -165,8 +247,9 @@ scale. If they didn't, that connection would end with no report.
 
 ### Only tested
 
-- **The size of the bias.** test/reference.py compares some 400 made-up plates with a plain model.
-  Other tests plant a bias, or check that a polish that settles leaves every row and column level.
+- **The size of the bias.** test/reference.py compares some 1,000 made-up plates with a plain model,
+  under all three choices. Other tests plant a bias, or check that a polish that settles leaves every
+  row and column level.
 - **That rounding does no harm.** Z′ is compared with whole-number arithmetic. Controls that are a
   last digit apart are tried for a scale that runs the agreed way.
 - **How words are written.** That covers the names of roles, statuses and corrections, that a column
@@ -176,4 +259,5 @@ scale. If they didn't, that connection would end with no report.
 - **The connection itself:** cutting the stream into lines, the limits on time and on the number of
   clients, shutdown, and that clients don't affect each other's reports. test/load.py streams the
   largest plates from 16 clients at once. A plate of 6,144 wells takes about 15 ms.
-- **The example client.** test/client.py gives it replies that are cut short.
+- **The example client.** test/client.py gives it replies that are cut short, and runs the examples
+  on this page.

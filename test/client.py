@@ -6,6 +6,7 @@ import subprocess
 import sys
 from pathlib import Path
 from subprocess import PIPE
+from textwrap import dedent
 
 PORT = int(os.environ["PORT"])
 EXAMPLE = Path(__file__).resolve().parent.parent / "example"
@@ -47,6 +48,18 @@ def check_whole_runs():
     assert run_client(b"END\n") == (1, b"ERROR no_plate line 1: send PLATE first\n")
 
 
+def check_readme_examples():
+    """README.md shows each example's commands, and then some lines of its reply, in their order."""
+    paragraphs = (EXAMPLE.parent / "README.md").read_text(encoding="utf-8").split("\n\n")
+    blocks = [dedent(each) + "\n" for each in paragraphs if each.startswith("    ")]
+    for name in ["plate.txt", "reference.txt"]:
+        commands = (EXAMPLE / name).read_text()
+        shown = blocks[blocks.index(commands) + 1].splitlines()
+        code, printed = run_client(commands.encode())
+        remaining = iter(printed.decode().splitlines())
+        assert code == 0 and all(line in remaining for line in shown), name
+
+
 def check_cut_replies():
     """Cuts a real reply at the start of each line, and a byte or two to either side."""
     commands = AGREED + "PLATE END\nEND\n\n LAYOUT NNFF\r\n\tPLATE é\n END\r\n".encode()
@@ -75,6 +88,7 @@ def main():
         try:
             server.stdout.readline()
             check_whole_runs()
+            check_readme_examples()
             check_cut_replies()
             check_killed_server(server)
         finally:
