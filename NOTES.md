@@ -2,14 +2,21 @@
 
 ## Open questions about the spec
 
-None.
+- **Should amending a reference change what later plates lose?** The ticket for `AMEND` doesn't
+  mention references. For now it does, since an excluded well mustn't influence a later plate (rule
+  2), and the amended report takes the earlier one's place. So a rejected reference that's amended
+  into passing is used, and one that's amended into failing leaves none (rule 17).
+- **May a plate be amended once its reference has been discarded?** For now it may, and it still
+  loses that reference's bias, as it would have at `END` (rules 5 and 15). So rule 12 is taken to be
+  about the plates that begin after the discard.
 
 ## Rules that must always hold
 
 1. A plate whose controls fail the agreed test never yields a promising result.
 2. Missing or excluded wells never influence another well's score. A reference's influence no score
    on a later plate, either.
-3. Every well in the layout is reported exactly once per plate, under its original position.
+3. Every well in the layout is reported exactly once per plate, under its original position. An
+   amended report is whole, and takes the place of the plate's earlier one.
 4. On a plate that passes, every usable sample whose score reaches the agreed minimum is promising if
    its uncorrected score does too, and otherwise doubtful. No other well is either.
 5. A plate is judged by the layout, the test and the choice of `BIAS` that were agreed when it began.
@@ -23,12 +30,18 @@ None.
 10. A `PLATE` line's counts of promising and doubtful wells match its `WELL` lines.
 11. Under `BIAS none` or `BIAS reference`, what one sample of a `PLATE` reads never changes another
     well's score or status.
-12. A plate is never corrected by a reference that was rejected, replaced, discarded or sent on
-    another connection. A `LAYOUT` of another size discards it, and so does a `CRITERIA` that changes
-    `full_effect`, `min_controls` or `min_z_prime`.
+12. A plate is never corrected by a reference that stood rejected, replaced or discarded when the
+    plate began, or that was sent on another connection. A `LAYOUT` of another size discards it, and
+    so does a `CRITERIA` that changes `full_effect`, `min_controls` or `min_z_prime`.
 13. A `REFERENCE` gets the report that `PLATE` would under `BIAS own`, whichever choice is in force.
-14. A client that sends neither `BIAS` nor `REFERENCE` gets `own`, where a `PLATE` line ends at its
-    counts.
+14. A client that sends neither `BIAS` nor `REFERENCE` gets `own`, where the `PLATE` line that
+    `END` gives ends at its counts.
+15. Apart from its `amended=` field, an amended report is just what `END` would have given had those
+    wells been excluded before it, whatever `LAYOUT`, `CRITERIA` or `BIAS` has been sent since.
+16. Only a report from `AMEND` has `amended=`, which counts that plate's `AMEND`s from 1. A client
+    that never sends `AMEND` gets the replies that it did before there was one, as quickly.
+17. Amending a reference leaves later plates the reference that they'd have had if those wells had
+    been excluded before its `END`. So it never brings back one that was discarded.
 
 ## Other rules
 
@@ -38,6 +51,8 @@ None.
 - A plate's name may be used again. Each `END` gets its own report, and nothing is merged.
 - A malformed `BIAS` line is `bad_command` even within a plate.
 - `PLATE` is refused for the first of `plate_open`, `no_layout`, `no_criteria` and `no_reference`.
+- An `AMEND` with no wells, or with a word that can't name one, gets that error before `plate_open`
+  or `no_plate`. A well that's just off the plate is noticed after them.
 - Criteria are compared as numbers, so `0.50` for `0.5`, or `-0` for `0`, keeps the reference.
 - A reference that's accepted with no usable samples still replaces the last, and corrects nothing.
 - A rejected plate's scores follow the choice of `BIAS`, as an accepted plate's do.
