@@ -17,7 +17,7 @@ pub spec fn is_command(words: [Str]) -> Bool {
     ["BIAS", "own" | "none" | "reference"] => true
     ["PLATE" | "REFERENCE", name] => every c in name.char_list() { not c.is_unsafe_to_print() }
     ["READ", first, _, ..] => is_well(first) and every word in words[2..] { is_reading(word) }
-    ["EXCLUDE", _, ..] => every word in words[1..] { is_well(word) }
+    ["EXCLUDE" | "AMEND", _, ..] => every word in words[1..] { is_well(word) }
     else => false
   }
 }
@@ -36,11 +36,14 @@ pub spec fn means(words: [Str], command: Command) -> Bool {
       and first.is_named(well)
       and words.size == readings.size + 2
       and every at, reading in readings { means_reading(words[at + 2], reading) }
-    :exclude(positions) => words is ["EXCLUDE", ..]
-      and words.size == positions.size + 1
-      and every at, position in positions { position.is_named(words[at + 1]) }
+    :exclude(positions) => words is ["EXCLUDE", ..] and means_wells(words[1..], positions)
     :end_plate => words is ["END"]
+    :amend(positions) => words is ["AMEND", ..] and means_wells(words[1..], positions)
   }
+}
+
+spec fn means_wells(words: [Str], positions: [Position]) -> Bool {
+  words.size == positions.size and every at, position in positions { position.is_named(words[at]) }
 }
 
 pub spec fn is_well(word: Str) -> Bool {
@@ -89,7 +92,7 @@ pub spec fn reply_text(reply: Reply) -> [u8] {
     :nothing => ""
     :layout_set(sent) => layout_line(sent)
     :criteria_set | :bias_set => "OK\n"
-    :report(report) => report_lines(report).join("")
+    :report(report, amendments) => report_lines(report, amendments).join("")
   }
 }
 
@@ -102,11 +105,13 @@ pub spec fn layout_line(sent: Layout) -> [u8] {
     + "sample={sample} no_effect={no_effect} full_effect={full_effect} unused={unused}\n"
 }
 
-pub spec fn report_lines(report: Report) -> [[u8]] {
-  [plate_line(report)] + report.wells.map(well => well_line(well)) + ["END {report.name}\n".bytes]
+pub spec fn report_lines(report: Report, amendments: Int) -> [[u8]] {
+  [plate_line(report, amendments)]
+    + report.wells.map(well => well_line(well))
+    + ["END {report.name}\n".bytes]
 }
 
-pub spec fn plate_line(report: Report) -> [u8] {
+pub spec fn plate_line(report: Report, amendments: Int) -> [u8] {
   verdict = match report.verdict {
     :accepted => "accepted reason=none"
     :too_few_controls => "rejected reason=too_few_controls"
@@ -123,8 +128,9 @@ pub spec fn plate_line(report: Report) -> [u8] {
     :reference(used) => " bias=reference reference={used.name}"
   }
 
+  amended = if amendments == 0 { "" } else { " amended={amendments}" }
   "PLATE {report.name} {verdict} z_prime={z_prime} "
-    + "wells={report.wells.size} promising={promising} doubtful={doubtful}{ending}\n"
+    + "wells={report.wells.size} promising={promising} doubtful={doubtful}{ending}{amended}\n"
 }
 
 pub spec fn well_line(well: WellResult) -> [u8] {

@@ -18,6 +18,7 @@ pub type Command =
   | record(first: Position, readings: List<Reading?>)  // for `first` and the wells to its right
   | exclude(List<Position>)
   | end_plate
+  | amend(List<Position>)
   | blank
 
 pub fn parse(line: [u8]) -> Command {
@@ -48,6 +49,7 @@ fn parse_words(words: [Str]) -> Command {
       :record(parse_well(first), words[2..].map(word => parse_reading(word)))
     ["EXCLUDE", _, ..] => :exclude(words[1..].map(word => parse_well(word)))
     ["END"] => :end_plate
+    ["AMEND", _, ..] => :amend(words[1..].map(word => parse_well(word)))
     else => fail Refusal.bad_command
   }
 }

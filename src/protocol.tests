@@ -56,6 +56,7 @@ test "a plate's name may be in any script, but can't break a line" {
 test "any line is parsed or refused" (verb: u8, rest: List<u8>) {
   verbs = [
     "", "LAYOUT ", "CRITERIA ", "BIAS ", "PLATE ", "REFERENCE ", "READ ", "READ A1 ", "EXCLUDE ",
+    "AMEND ",
   ]
   _ = parse(concat([verbs[verb % verbs.size], rest])) catch _ { return }
 }
@@ -74,4 +75,11 @@ test "criteria may be at the ends of their ranges" {
 test "one bad word spoils a whole line" {
   expect parse(each("READ A1 1 2 x", "READ A1 x 1 2")) fails :bad_reading
   expect parse(each("EXCLUDE A1 A2 x", "EXCLUDE x A1 A2")) fails :no_such_well
+}
+
+test "AMEND takes the list that EXCLUDE does" {
+  :exclude(positions) = parse("EXCLUDE A1 C03 BL96 A1") else panic("that's an exclusion")
+  expect parse("AMEND A1 C03 BL96 A1") == :amend(positions)
+  expect parse(each("AMEND", "amend A1")) fails :bad_command
+  expect parse("AMEND A1 {each("x", "a1", "A0", "A97", "BM1")}") fails :no_such_well
 }

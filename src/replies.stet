@@ -15,7 +15,7 @@ pub fn text(reply: Reply) -> Text {
     :nothing => ""
     :layout_set(layout) => layout_line(layout)
     :criteria_set | :bias_set => "OK\n"
-    :report(report) => report_lines(report).join("")
+    :report(report, amendments) => report_lines(report, amendments).join("")
   }
 }
 
@@ -27,7 +27,7 @@ fn layout_line(layout: Layout) -> Text {
   "OK rows={layout.rows} columns={layout.columns} {counts}\n"
 }
 
-fn report_lines(report: Report) -> List<Text> {
+fn report_lines(report: Report, amendments: Int) -> List<Text> {
   // Each well has one line, which gives its own position and status.
   claim result.size == report.wells.size + 2
   claim every index, well in report.wells {
@@ -35,13 +35,15 @@ fn report_lines(report: Report) -> List<Text> {
       and result[index + 1].ends_with(" {well.status.name}\n")
   }
 
-  claim result == grammar.report_lines(report)
+  claim result == grammar.report_lines(report, amendments)
 
-  [header_line(report)] + report.wells.map(well => well_line(well)) + ["END {report.name}\n"]
+  [header_line(report, amendments)]
+    + report.wells.map(well => well_line(well))
+    + ["END {report.name}\n"]
 }
 
-fn header_line(report: Report) -> Text {
-  claim result == grammar.plate_line(report)
+fn header_line(report: Report, amendments: Int) -> Text {
+  claim result == grammar.plate_line(report, amendments)
 
   verdict = if report.verdict is :accepted {
     "accepted reason=none"
@@ -52,7 +54,8 @@ fn header_line(report: Report) -> Text {
   promising = report.wells.count(well => well.status is :promising)
   doubtful = report.wells.count(well => well.status is :doubtful)
   counts = "wells={report.wells.size} promising={promising} doubtful={doubtful}"
-  ending = bias_fields(report.bias_source)
+  var ending = bias_fields(report.bias_source)
+  if amendments != 0 { ending += " amended={amendments}" }
   "PLATE {report.name} {verdict} z_prime={in_full(report.z_prime)} {counts}{ending}\n"
 }
 

@@ -9,7 +9,7 @@ fn sample_words(reading: plate.Reading, min_score: F64) -> List<Text> {
   criteria = Criteria { full_effect: :higher, min_controls: 2, min_z_prime: 0.5, min_score }
   var lone = Plate("p", layout.parse(["SNNFF"]), criteria)
   lone.record_from(Position { row: 0, column: 0 }, [reading, 0.0, 0.0, 100.0, 100.0])
-  text(:report(report.assess(lone))).lines()[1].words().map(word => Text(word))
+  text(:report(report.assess(lone), 0)).lines()[1].words().map(word => Text(word))
 }
 
 test "a reading is reported as the very number that was sent" (reading: plate.Reading) {

@@ -2,11 +2,15 @@
 import ./bias { BiasSource, Reference }
 import ./layout { Layout }
 import ./plate { Plate }
+import ./position { Position }
 import ./protocol { BiasChoice, Command }
 import ./quality { Criteria }
 import ./refusal { Refusal }
 import ./report { Report }
 import ./scoring
+
+// A plate that has been reported, and how many times it has been amended since.
+data EndedPlate { plate: Plate, amendments: Int }
 
 // It can't be copied, so a command can't be undone, or lost on a copy.
 pub unique type Session {
@@ -15,6 +19,7 @@ pub unique type Session {
   bias_choice: BiasChoice = :own,
   reference: Reference? = none,
   plate: Plate? = none,
+  ended: EndedPlate? = none,  // the last plate, until the next begins
   is_reading_reference: Bool = false,  // whether the last plate to begin was a REFERENCE
   last_reference: ProofOnly<Plate?> = proof_only(none),  // the last to end, whatever its verdict
 }
@@ -55,7 +60,12 @@ spec fn is_same_test(a: Criteria, b: Criteria) -> Bool {
     and a.min_z_prime == b.min_z_prime
 }
 
-pub type Reply = nothing | layout_set(Layout) | criteria_set | bias_set | report(Report)
+pub type Reply =
+  | nothing
+  | layout_set(Layout)
+  | criteria_set
+  | bias_set
+  | report(Report, amendments: Int)
 
 pub fn Session.new() -> Session {
   claim result.layout is none and result.criteria is none and result.plate is none
@@ -77,6 +87,8 @@ spec fn Session.allows(self, command: Command) -> Bool {
     :record(first, readings) => @plate is some(open) and open.awaits_readings(first, readings.size)
     :exclude(positions) => @plate is some(open) and open.has_wells_at(positions)
     :end_plate => @plate is not none
+    :amend(positions) =>
+      @plate is none and @ended is some(last) and last.plate.has_wells_at(positions)
   }
 }
 
@@ -147,9 +159,9 @@ pub fn Session.apply(edit self, command: Command) -> Reply {
       and @is_reading_reference == old @is_reading_reference
   }
 
-  // END reports it and closes it, and nothing else gives a report.
-  claim (succeeds and result is :report(_)) == (command is :end_plate and old @plate is not none)
-  claim if succeeds and result is :report(sent) {
+  // END reports it and closes it, and nothing else but AMEND gives a report.
+  claim (succeeds and result is :report(_, _)) == (succeeds and command is :end_plate | :amend(_))
+  claim if succeeds and command is :end_plate and result is :report(sent, _) {
     @plate is none and old @plate is some(ended) and identical(sent, report.assess(ended))
   }
 
@@ -210,8 +222,10 @@ pub fn Session.apply(edit self, command: Command) -> Reply {
         @last_reference = proof_only(plate)
       }
 
-      return :report(finished)
+      @ended = EndedPlate { plate, amendments: 0 }
+      return :report(finished, 0)
     }
+    :amend(positions) => return @amend(positions)
   }
 
   :nothing
@@ -224,8 +238,21 @@ fn Session.begin(edit self, name: Str, is_reference: Bool) {
   layout = @layout else fail Refusal.no_layout
   criteria = @criteria else fail Refusal.no_criteria
   source: BiasSource = if is_reference { :own } else { @chosen_source() }
+  @ended = none
   @plate = Plate(name, layout, criteria, source)
   @is_reading_reference = is_reference
+}
+
+// The plate has its own layout, criteria and source of bias, so what's been agreed since has no
+// part.
+fn Session.amend(edit self, positions: [Position]) -> Reply {
+  @check_between_plates()
+  var last = @ended.take() else fail Refusal.no_plate
+  last.plate.exclude_all(positions)
+  last.amendments += 1
+  reply = Reply.report(report.assess(last.plate), last.amendments)
+  @ended = last
+  reply
 }
 
 fn Session.chosen_source(self) -> BiasSource {

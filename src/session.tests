@@ -4,7 +4,7 @@ import ./protocol
 fn run(lines: Str) -> List<Report> {
   var session = Session(), reports = List<Report>()
   for line in lines.lines() {
-    if session.apply(protocol.parse(line)) is :report(finished) { reports.push(finished) }
+    if session.apply(protocol.parse(line)) is :report(finished, _) { reports.push(finished) }
   }
 
   reports
@@ -139,4 +139,16 @@ test "whatever came before, only the last reference is used, and only if it stil
   } else {
     expect run(lines) fails :no_reference
   }
+}
+
+test "AMEND needs a plate that has ended, and none that's open" {
+  expect run(each("", agreed) + "AMEND A1") fails :no_plate
+  open = each("PLATE p", "REFERENCE r", "PLATE p\nEND\nPLATE q")
+  expect run("{agreed}{open}\nAMEND {each("A1", "C1")}") fails :plate_open
+}
+
+test "AMEND names the wells of its plate, whatever layout has been sent since" {
+  reports = run("{agreed}PLATE p\nEND\nLAYOUT NF NF\nAMEND B3")
+  expect reports[1].wells[5].status is :excluded
+  expect run("{agreed}PLATE p\nEND\nLAYOUT NSF NSF NSF\nAMEND C1") fails :no_such_well
 }

@@ -16,7 +16,7 @@ pub const options: listener.Options = listener.Options {
   shutdown_timeout: 4s,
   limits: tasks.Limits { cpu: :per_slice(10s), memory: 16 << 20 },
   files_per_connection: 0,
-  memory_per_connection: 1 << 20,  // The largest plate is open.
+  memory_per_connection: 1 << 20,  // The largest plate is open, or kept for AMEND.
 }
 
 pub fn handle_connection(edit connection: listener.Connection) {
@@ -72,7 +72,7 @@ pub fn handle_connection(edit connection: listener.Connection) {
     if reply is not :nothing { connection.send(replies.text(reply)) }
 
     // A client with a backlog of plates never has to wait, so let the others in between them.
-    if reply is :report(_) { _ = tasks.yield_now() }
+    if reply is :report(_, _) { _ = tasks.yield_now() }
   }
 }
 
