@@ -628,3 +628,50 @@ test "clients that amend a plate of the same name at once each amend their own" 
     }
   })
 }
+
+test "a well that's amended out of a reference has no part in later plates" with scenarios {
+  with_server(() => {
+    _ = send_reference("a", solvent.replace("20 10 20 20 100", "20 10 1e30 NA 100"))
+    expect first_line(send("a", "AMEND A4\n")).ends_with(" doubtful=0 amended=1")
+
+    lines = send("a", dose_series).lines()
+    expect lines[0].ends_with(" bias=reference reference=r")
+    expect lines.has("WELL A3 sample 65 75.00 column_only promising")
+  })
+}
+
+test "a reference that's amended into passing is used" with scenarios {
+  with_server(() => {
+    expect send_reference("a", solvent.replace("A1 0", "A1 100")).starts_with("PLATE r rejected ")
+    expect send("a", "AMEND A1\n").starts_with("PLATE r accepted ")
+    expect sample_scores(send("a", dose_series)) == "90.00 55.00 40.00 0.00 ".repeat(4).trim()
+  })
+}
+
+test "a reference that's amended into failing leaves none" with scenarios {
+  with_server(() => {
+    _ = send_reference("a")
+    expect send("a", "AMEND A1 B1 C1\n").starts_with("PLATE r rejected reason=too_few_controls ")
+    expect lacks_reference("a")
+  })
+}
+
+test "amending a discarded reference gives its report, but doesn't bring it back" with scenarios {
+  change = each("LAYOUT NF NF\n", criteria.replace("0.5", "0.6"))
+  with_server(() => {
+    _ = send_reference("a", solvent.replace("A1 0", each("A1 0", "A1 100")))
+    _ = send("a", change + each("", four_rows + criteria))
+    expect send("a", "AMEND A1\n").starts_with("PLATE r accepted ")
+    _ = send("a", four_rows + criteria)
+    expect lacks_reference("a")
+  })
+}
+
+test "amending a plate leaves the reference alone" with scenarios {
+  with_server(() => {
+    _ = send_reference("a")
+    series = send("a", dose_series)
+    expect send("a", "AMEND A1 B1 C1\n").starts_with("PLATE p rejected ")
+    expect send("a", dose_series) == series
+  })
+}

@@ -20,8 +20,8 @@ pub unique type Session {
   reference: Reference? = none,
   plate: Plate? = none,
   ended: EndedPlate? = none,  // the last plate, until the next begins
-  is_reading_reference: Bool = false,  // whether the last plate to begin was a REFERENCE
-  last_reference: ProofOnly<Plate?> = proof_only(none),  // the last to end, whatever its verdict
+  sets_reference: Bool = false,  // whether the latest plate is a REFERENCE that isn't discarded
+  last_reference: ProofOnly<Plate?> = proof_only(none),  // the latest, as amended, even if rejected
 }
   // **A plate is judged by the layout and the test that were agreed when it began.**
   claim if @plate is some(open) {
@@ -43,7 +43,7 @@ pub unique type Session {
       and is_same_test(agreed, origin.criteria)
   }
 
-  claim if @plate is some(open) and @is_reading_reference { open.bias_source is :own }
+  claim if @plate is some(open) and @sets_reference { open.bias_source is :own }
 
 // Whether `origin` passed its test, and the reference has its name and what its own polish found.
 spec fn is_made_from(reference: Reference, origin: Plate) -> Bool {
@@ -141,13 +141,13 @@ pub fn Session.apply(edit self, command: Command) -> Reply {
       and open.name == name
       and open.is_untouched()
       and @has_chosen(open.bias_source)
-      and not @is_reading_reference
+      and not @sets_reference
   } else if succeeds and command is :begin_reference(name) {
     @plate is some(open)
       and open.name == name
       and open.is_untouched()
       and open.bias_source is :own
-      and @is_reading_reference
+      and @sets_reference
   } else {
     old @plate is not none or @plate is none
   }
@@ -156,7 +156,7 @@ pub fn Session.apply(edit self, command: Command) -> Reply {
   claim if old @plate is some(before) and command is not :end_plate {
     @plate is some(after)
       and after.has_same_terms(before)
-      and @is_reading_reference == old @is_reading_reference
+      and @sets_reference == old @sets_reference
   }
 
   // END reports it and closes it, and nothing else but AMEND gives a report.
@@ -167,7 +167,7 @@ pub fn Session.apply(edit self, command: Command) -> Reply {
 
   // The END of a reference puts it in place of the last, or leaves none if it's rejected. Nothing
   // else gives a reference, so **one that's discarded never comes back.**
-  claim if command is :end_plate and old @is_reading_reference and old @plate is some(ended) {
+  claim if command is :end_plate and old @sets_reference and old @plate is some(ended) {
     identical(@last_reference, old @plate) and (@reference is not none) == report.passes_test(ended)
   } else if succeeds and (old self).loses_reference_to(command) {
     identical(@last_reference, old @last_reference) and @reference is none
@@ -189,13 +189,13 @@ pub fn Session.apply(edit self, command: Command) -> Reply {
     :blank => {}
     :set_layout(layout) => {
       @check_between_plates()
-      if @layout is some(last) and not last.has_same_size(layout) { @reference = none }
+      if @layout is some(last) and not last.has_same_size(layout) { @discard_reference() }
       @layout = layout
       return :layout_set(layout)
     }
     :set_criteria(criteria) => {
       @check_between_plates()
-      if @criteria is some(last) and not last.has_same_test(criteria) { @reference = none }
+      if @criteria is some(last) and not last.has_same_test(criteria) { @discard_reference() }
       @criteria = criteria
       return :criteria_set
     }
@@ -216,14 +216,7 @@ pub fn Session.apply(edit self, command: Command) -> Reply {
     }
     :end_plate => {
       plate = @plate.take() else fail Refusal.no_plate
-      finished = report.assess(plate)
-      if @is_reading_reference {
-        @reference = reference_from(finished)
-        @last_reference = proof_only(plate)
-      }
-
-      @ended = EndedPlate { plate, amendments: 0 }
-      return :report(finished, 0)
+      return @conclude(plate, amendments: 0)
     }
     :amend(positions) => return @amend(positions)
   }
@@ -240,7 +233,7 @@ fn Session.begin(edit self, name: Str, is_reference: Bool) {
   source: BiasSource = if is_reference { :own } else { @chosen_source() }
   @ended = none
   @plate = Plate(name, layout, criteria, source)
-  @is_reading_reference = is_reference
+  @sets_reference = is_reference
 }
 
 // The plate has its own layout, criteria and source of bias, so what's been agreed since has no
@@ -249,10 +242,25 @@ fn Session.amend(edit self, positions: [Position]) -> Reply {
   @check_between_plates()
   var last = @ended.take() else fail Refusal.no_plate
   last.plate.exclude_all(positions)
-  last.amendments += 1
-  reply = Reply.report(report.assess(last.plate), last.amendments)
-  @ended = last
-  reply
+  @conclude(last.plate, last.amendments + 1)
+}
+
+// Reports a plate, and keeps it for AMEND. Later plates go by a reference's latest report.
+fn Session.conclude(edit self, take plate: Plate, amendments: Int) -> Reply {
+  finished = report.assess(plate)
+  if @sets_reference {
+    @reference = reference_from(finished)
+    @last_reference = proof_only(plate)
+  }
+
+  @ended = EndedPlate { plate, amendments }
+  :report(finished, amendments)
+}
+
+// Amending the plate that it came from can't bring it back.
+fn Session.discard_reference(edit self) {
+  @reference = none
+  @sets_reference = false
 }
 
 fn Session.chosen_source(self) -> BiasSource {

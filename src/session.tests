@@ -152,3 +152,36 @@ test "AMEND names the wells of its plate, whatever layout has been sent since" {
   expect reports[1].wells[5].status is :excluded
   expect run("{agreed}PLATE p\nEND\nLAYOUT NSF NSF NSF\nAMEND C1") fails :no_such_well
 }
+
+// Carries out some lines, and returns the last report, or none if a plate lacked a reference.
+fn last_report(lines: Str) -> Report? {
+  reports = run(lines) catch :no_reference { return none }
+  reports.last()
+}
+
+test "amending is as good as excluding before END, for that plate and for the next" (
+  steps: [Step; 2],
+  is_named: [Bool; 3],
+) {
+  begin = each("PLATE p", "BIAS none\nPLATE p", "BIAS reference\nPLATE p", "REFERENCE p")
+  readings = readings_after([], 30).replace("A1 0", each("A1 0", "A1 100")).trim_suffix("END\n")
+  open = "{terms_after([])}REFERENCE r\n{readings_after([], 7)}{begin}\n{readings}"
+
+  // The terms may change, and change back, between one amendment and the next.
+  var excluded = copy open, amended = "{open}END\n", changes = ""
+  for at, well in ["A1", "B1", "A2"] {
+    terms = terms_after(steps[..at]) + "BIAS {["none", "own", "reference"][at]}\n"
+    changes += terms
+    amended += terms
+    if is_named[at] {
+      excluded += "EXCLUDE {well}\n"
+      amended += "AMEND {well}\n"
+    }
+  }
+
+  excluded += "END\n{changes}"
+  expect last_report(amended) == last_report(excluded)
+
+  next = "PLATE next\n{readings_after(steps[..2], 0)}"
+  expect last_report(amended + next) == last_report(excluded + next)
+}
