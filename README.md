@@ -54,6 +54,7 @@ number of plates, one at a time. Either can be sent again between plates.
 | `READ well value…` | Reads that well, and further values go to the wells on its right. A value is `NA`, 0, or from 1e-30 to 1e30 of either sign. Wells come in any order, each at most once. | none |
 | `EXCLUDE well…` | Leaves wells out of this plate, before or after they're read. | none |
 | `END` | Completes the plate. Any well that wasn't read is missing. | the report |
+| `AMEND well…` | Leaves wells out of the plate that this connection ended last (see below). It's sent outside a plate. | the report, afresh |
 
 Rows are `A` to `Z` and then `AA` onward. `B07` means `B7`, and is reported as `B7`.
 
@@ -67,6 +68,7 @@ A report is a `PLATE` line, a `WELL` line for each well in row order, and an `EN
 - **promising** and **doubtful** count the wells with each status. Both are 0 on a rejected plate.
 - Under `BIAS none` the `PLATE` line then ends with `bias=none`, and under `BIAS reference` with
   `bias=reference reference=NAME`, even if the plate is rejected. A reference's own line has neither.
+- A report from `AMEND` has `amended=N` at the very end of its `PLATE` line. One from `END` doesn't.
 - **correction** is the bias that was removed: `both`, `row_only`, `column_only` or `uncorrected`.
 - **status** is `promising`, `doubtful` (only the correction lifted it to the minimum), `inactive`,
   `unreliable` (a sample on a rejected plate), `control`, `missing` or `excluded`.
@@ -135,7 +137,8 @@ or more on the reference, however few it has on the later plate.
 
 An accepted reference serves any number of plates on its connection, until one of these is sent:
 
-- Another reference. That replaces it if it's accepted, and leaves none if it's rejected.
+- Another reference, or an `AMEND` of this one. That replaces it if it's accepted, and leaves none if
+  it's rejected.
 - A `LAYOUT` with a different number of rows or columns. Its letters don't matter.
 - A `CRITERIA` that changes `full_effect`, `min_controls` or `min_z_prime`.
 
@@ -184,6 +187,55 @@ Most of the wells are left out here:
     WELL A5 sample 20 0.00 both inactive
     WELL B3 sample 45 55.00 both doubtful
     END doses
+
+## Leaving out a well after the report
+
+`AMEND` excludes wells from the plate that this connection ended last, and gets that plate's whole
+report again. It takes the place of the earlier one. Apart from `amended=N`, which counts that
+plate's `AMEND`s from 1, it's just what `END` would have given had those wells been excluded before.
+
+With the server running:
+
+    python3 example/send.py 127.0.0.1 7400 < example/amend.txt
+
+That sends a plate whose control A1 was misdispensed, and then leaves that well out:
+
+    LAYOUT NSSSSF NSSSSF NSSSSF NSSSSF
+    CRITERIA full_effect=higher min_controls=3 min_z_prime=0.5 min_score=50
+    PLATE p
+    READ A1 100 0  0 0 0 100
+    READ B1   0 0  0 0 0 100
+    READ C1   0 0 80 0 0 100
+    READ D1   0 0  0 0 0 100
+    END
+    AMEND A1
+
+The plate is rejected, and then accepted. Most of the wells are left out here:
+
+    OK rows=4 columns=6 sample=16 no_effect=4 full_effect=4 unused=0
+    OK
+    PLATE p rejected reason=poor_separation z_prime=-1 wells=24 promising=0 doubtful=0
+    WELL A1 no_effect 100 100.00 uncorrected control
+    WELL C3 sample 80 80.00 both unreliable
+    END p
+    PLATE p accepted reason=none z_prime=1 wells=24 promising=1 doubtful=0 amended=1
+    WELL A1 no_effect 100 NA NA excluded
+    WELL C3 sample 80 80.00 both promising
+    END p
+
+- Exclusions add up, with those that were sent before `END`, and none can be taken back. Naming a
+  well that's already excluded is harmless, and still gets a report.
+- The plate keeps the layout, criteria and source of bias that it began with, whatever has been sent
+  since. Wells are named as in `EXCLUDE`, on that layout.
+- `AMEND` is refused as `plate_open` within a plate, and as `no_plate` if none has ended.
+- A reference can be amended too, and later plates go by its latest report: they lose the bias that
+  was found without those wells, and have no reference if it's now rejected. One that a `LAYOUT` or
+  `CRITERIA` has discarded still gets its report, but stays discarded.
+
+The plate is lost with its connection, so after any error, or an hour of silence, it has to be sent
+again. To read the report before you type an `AMEND`, keep the client's input open:
+
+    cat example/plate.txt - | python3 example/send.py 127.0.0.1 7400
 
 ## What's proved, and what's tested
 

@@ -7,7 +7,8 @@ import socket
 import sys
 from threading import Thread
 
-ANSWERED = (b"LAYOUT", b"CRITERIA", b"BIAS", b"PLATE", b"REFERENCE")  # Each gets one reply.
+# Each of these gets one reply.
+ANSWERED = (b"LAYOUT", b"CRITERIA", b"BIAS", b"PLATE", b"REFERENCE", b"AMEND")
 
 server = socket.create_connection((sys.argv[1], int(sys.argv[2])))
 replies_due = None  # until all of the input has been sent
@@ -35,4 +36,4 @@ for reply in server.makefile("rb"):
 
 # A server that's killed can't send an error, and its connection may close like any other.
 if whole_replies != replies_due:
-    sys.exit("the connection ended early, so resend each plate whose END line didn't come back")
+    sys.exit("the connection ended early, so resend each plate whose last report didn't come back whole")

@@ -48,11 +48,31 @@ def check_whole_runs():
     assert run_client(b"END\n") == (1, b"ERROR no_plate line 1: send PLATE first\n")
 
 
+def check_amendments():
+    commands = (EXAMPLE / "amend.txt").read_bytes() + b"AMEND C03\nAMEND A1 A1\n"
+    code, printed = run_client(commands)
+    endings = [line.split()[-1] for line in printed.splitlines() if line.startswith(b"PLATE p ")]
+    assert endings == [b"doubtful=0", b"amended=1", b"amended=2", b"amended=3"]
+    assert code == 0 and printed.count(b"\nWELL ") == 4 * 24 and printed.count(b"END p\n") == 4
+
+    # The earlier reports are whole, but the one that takes their place never came.
+    cut = printed[: printed.rindex(b"PLATE p ")]
+    assert replay_to_client(commands, cut) == (1, cut)
+
+    # A user may read the report before deciding what to amend.
+    with start_client(PORT) as client:
+        client.stdin.write(AGREED + b"PLATE p\nEND\n")
+        while client.stdout.readline() not in (b"END p\n", b""):
+            pass
+        printed, _ = client.communicate(b"AMEND A1\n", timeout=30)
+        assert client.returncode == 0 and b" amended=1\n" in printed
+
+
 def check_readme_examples():
     """README.md shows each example's commands, and then some lines of its reply, in their order."""
     paragraphs = (EXAMPLE.parent / "README.md").read_text(encoding="utf-8").split("\n\n")
     blocks = [dedent(each) + "\n" for each in paragraphs if each.startswith("    ")]
-    for name in ["plate.txt", "reference.txt"]:
+    for name in ["plate.txt", "reference.txt", "amend.txt"]:
         commands = (EXAMPLE / name).read_text()
         shown = blocks[blocks.index(commands) + 1].splitlines()
         code, printed = run_client(commands.encode())
@@ -88,6 +108,7 @@ def main():
         try:
             server.stdout.readline()
             check_whole_runs()
+            check_amendments()
             check_readme_examples()
             check_cut_replies()
             check_killed_server(server)
