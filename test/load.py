@@ -58,6 +58,18 @@ def stream_against_reference(client):
     assert sum(line.endswith(" 60.00 both promising") for line in lines) == PLATES * 64 * 94
 
 
+def stream_amendments(client):
+    """Each client amends a plate that's all active, a row at a time from one of its own."""
+    reads = "".join(f"READ {letters}1 0 {'60 ' * 94}100\n" for letters in ROWS)
+    rows = [[f"{letters}{n}" for n in range(1, 97)] for letters in ROWS[client : client + PLATES]]
+    amendments = "".join(f"AMEND {' '.join(row)}\n" for row in rows)
+    lines = exchange(f"{LARGEST}PLATE p\n{reads}END\n{amendments}")
+    assert len(lines) == 2 + (1 + PLATES) * (6144 + 2)
+    for n, line in enumerate(lines[2 + 6146 :: 6146], 1):
+        assert line.endswith(f" promising={(64 - n) * 94} doubtful=0 amended={n}"), line
+    assert [line.split()[1] for line in lines[-6146:] if line.endswith(" excluded")] == sum(rows, [])
+
+
 def check_longest_report():
     """The widest readings on the narrowest scale have the longest scores."""
     row = f"1e-30 {'-1.2345678901234567e29 ' * 94} 1.0000000000000003e-30"
@@ -66,8 +78,13 @@ def check_longest_report():
 
     # A reference adds its own name, and as wide a bias.
     reference = f"REFERENCE {'r' * 16000}\n{reads.replace('-1.2', '1.2', 94)}END\n"
-    lines = exchange(f"{LARGEST}BIAS reference\n{reference}PLATE {'p' * 16000}\n{reads}END\n")
+    commands = f"{LARGEST}BIAS reference\n{reference}PLATE {'p' * 16000}\n{reads}END\n"
+    lines = exchange(commands)
     assert lines[-6146].endswith(f" reference={'r' * 16000}") and lines[-1] == f"END {'p' * 16000}"
+
+    # The longest AMEND fills its line. It names one well, so that the report stays as long.
+    lines = exchange(commands + f"{'AMEND' + ' A2' * 5459:16384}\n" * 3)
+    assert lines[-6146].endswith(f"{'r' * 16000} amended=3") and lines[-1] == f"END {'p' * 16000}"
 
 
 def check_endings():
@@ -75,6 +92,8 @@ def check_endings():
     assert exchange(agreed)[-1] == "OK"
     assert exchange(f"{agreed}PLATE p\n")[-1].startswith("ERROR unfinished line 4:")
     assert exchange(f"{agreed}REFERENCE r\n")[-1].startswith("ERROR unfinished line 4:")
+    assert exchange(f"{agreed}PLATE p\nEND\nAMEND A1\n")[-1] == "END p"
+    assert exchange(f"{agreed}PLATE p\nEND\nAMEND A1")[-1].startswith("ERROR unfinished line 5:")
     assert exchange("LAYOUT NF NF")[-1].startswith("ERROR unfinished line 1:")
 
     # The error reaches a client that's still streaming.
@@ -90,6 +109,7 @@ def main():
             with ThreadPoolExecutor(CLIENTS) as pool:
                 list(pool.map(stream_plates, range(CLIENTS)))
                 list(pool.map(stream_against_reference, range(CLIENTS)))
+                list(pool.map(stream_amendments, range(CLIENTS)))
             check_longest_report()
             check_endings()
         finally:

@@ -131,14 +131,13 @@ def make_terms(rng, rows, columns):
     return layout, window, criteria
 
 
-def check_plate(stream, rng, terms, command="PLATE", given_bias=None, ending=""):
-    """Returns the reason for rejecting the plate, the count of each status, and the bias removed."""
+def check_plate(stream, rng, terms, command="PLATE", given_bias=None, ending="", amendments=0):
+    """Sends a plate and amends it that many times. Returns what check_report found in the last."""
     layout, window, criteria = terms
     rows, columns = (last + 1 for last in max(layout))
     readings = make_readings(rng, layout, window)
     excluded = {well for well in layout if rng.random() < 0.04}
     readings.update({well: 1e25 for well in excluded if rng.random() < 0.5})
-    usable = {w: v for w, v in readings.items() if w not in excluded and layout[w] != "X"}
 
     body = read_lines(rng, layout, readings) + exclude_lines(rng, excluded)
     rng.shuffle(body)
@@ -149,6 +148,20 @@ def check_plate(stream, rng, terms, command="PLATE", given_bias=None, ending="")
     stream.flush()
     assert stream.readline().startswith("OK rows=") and stream.readline() == "OK\n"
 
+    found = check_report(stream, terms, readings, excluded, given_bias, ending)
+    for count in range(1, amendments + 1):
+        wells = rng.choices(list(layout), k=rng.choice([1, 2, 5]))
+        stream.write(f"AMEND {' '.join(map(name, wells))}\n")
+        stream.flush()
+        excluded.update(wells)
+        found = check_report(stream, terms, readings, excluded, given_bias, f"{ending} amended={count}")
+    return found
+
+
+def check_report(stream, terms, readings, excluded, given_bias, ending):
+    """Returns the reason for rejecting the plate, the count of each status, and the bias removed."""
+    layout, _, criteria = terms
+    usable = {w: v for w, v in readings.items() if w not in excluded and layout[w] != "X"}
     reason, z_prime, scores, bias = model(layout, usable, criteria, given_bias)
     first_line = stream.readline()
     assert first_line.endswith(f"{ending}\n"), first_line
@@ -188,10 +201,10 @@ def check_plate(stream, rng, terms, command="PLATE", given_bias=None, ending="")
     return reason, statuses, bias
 
 
-def check_choices(stream, rng, rows, columns):
+def check_choices(stream, rng, rows, columns, amendments=0):
     """Sends a reference, and a plate under each choice. Returns whether the reference was used."""
     terms = _, window, criteria = make_terms(rng, rows, columns)
-    reason, _, bias = check_plate(stream, rng, terms, "REFERENCE")
+    reason, _, bias = check_plate(stream, rng, terms, "REFERENCE", amendments=amendments)
     choices = [("own", None, ""), ("none", ({}, {}), " bias=none")]
     if reason == "none":
         choices.append(("reference", bias, " bias=reference reference=p"))
@@ -204,7 +217,7 @@ def check_choices(stream, rng, rows, columns):
         # None of these changes discards the reference.
         layout = make_layout(rng, rows, columns)
         terms = layout, window * rng.uniform(0.1, 10), criteria | {"min_score": rng.choice([0, 50])}
-        check_plate(stream, rng, terms, "PLATE", given_bias, ending)
+        check_plate(stream, rng, terms, "PLATE", given_bias, ending, amendments)
     return reason == "none"
 
 
@@ -226,6 +239,9 @@ def main():
             shapes = [(2, 3), (4, 6), (8, 12), (16, 24)] * 40 + [(64, 96)] * 3
             used = sum(check_choices(stream, rng, *shape) for shape in shapes)
             assert used >= 40, f"only {used} references were accepted"
+
+            used = sum(check_choices(stream, rng, *shape, amendments=2) for shape in shapes)
+            assert used >= 40, f"only {used} amended references were accepted"
         finally:
             server.terminate()
 
