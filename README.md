@@ -257,12 +257,15 @@ What's sent:
   Neither touches another well, and no other command changes an open plate's wells.
 - A plate begins empty, and its layout, criteria and source of bias can't change while it's open.
   `END` reports the open plate and closes it.
+- An `AMEND` that's taken does to the plate that ended last just what `EXCLUDE` would have, and its
+  report is just what `END` would then have given. Only `AMEND` changes that plate, and its count
+  goes up by one each time, from 0 at `END`.
 - A `PLATE` follows the choice of `BIAS`, and a `REFERENCE` is reported as a plate is under `own`.
-- A plate is only ever corrected by the last reference that its connection ended, with the bias that
-  that one's polish found. It's kept just if it passed its test, and just until the size or the
-  controls' test changes.
+- A plate is only ever corrected by the last reference that its connection had ended when the plate
+  began, with the bias that that one's polish found after its last `AMEND`. It's kept just if it then
+  passed its test, and just until the size or the controls' test changes.
 - A connection carries out each line once and in order, and none after a refused one. A refused line
-  may have been partly recorded, but that plate is never reported. Unless a read or a write fails,
+  may have been partly recorded, but that plate gets no report after it. Unless a read or a write fails,
   each reply is sent once, and a refused line gets an error. So does input that ends with a plate
   open.
 
@@ -287,7 +290,8 @@ What's reported:
 - The median of any list of numbers is halfway between its middle values.
 - A report has every well of the layout exactly once, with its own position, role and reading.
 - The text of a reply gives just what was worked out: the `PLATE` line's name, verdict, reason, Z′,
-  counts and ending, every field of each `WELL` line, and the counts after `LAYOUT`.
+  counts and ending, with any `amended=`, every field of each `WELL` line, and the counts after
+  `LAYOUT`.
 
 No index, conversion or sum of whole numbers in this program's code can panic, short of a count
 that passes 2^63.
@@ -299,9 +303,9 @@ scale. If they didn't, that connection would end with no report.
 
 ### Only tested
 
-- **The size of the bias.** test/reference.py compares some 1,000 made-up plates with a plain model,
-  under all three choices. Other tests plant a bias, or check that a polish that settles leaves every
-  row and column level.
+- **The size of the bias.** test/reference.py compares some 1,500 made-up plates with a plain model,
+  under all three choices, and amends a third of them. Other tests plant a bias, or check that a
+  polish that settles leaves every row and column level.
 - **That rounding does no harm.** Z′ is compared with whole-number arithmetic. Controls that are a
   last digit apart are tried for a scale that runs the agreed way.
 - **How words are written.** That covers the names of roles, statuses and corrections, that a column
@@ -310,6 +314,7 @@ scale. If they didn't, that connection would end with no report.
 - **Which error a refused line gets,** and its line number.
 - **The connection itself:** cutting the stream into lines, the limits on time and on the number of
   clients, shutdown, and that clients don't affect each other's reports. test/load.py streams the
-  largest plates from 16 clients at once. A plate of 6,144 wells takes about 15 ms.
+  largest plates from 16 clients at once. A plate of 6,144 wells takes about 15 ms, and so
+  does each `AMEND` of it.
 - **The example client.** test/client.py gives it replies that are cut short, and runs the examples
   on this page.

@@ -27,7 +27,7 @@ fn layout_line(layout: Layout) -> Text {
   "OK rows={layout.rows} columns={layout.columns} {counts}\n"
 }
 
-fn report_lines(report: Report, amendments: Int) -> List<Text> {
+fn report_lines(report: Report, amendments: Size) -> List<Text> {
   // Each well has one line, which gives its own position and status.
   claim result.size == report.wells.size + 2
   claim every index, well in report.wells {
@@ -42,7 +42,7 @@ fn report_lines(report: Report, amendments: Int) -> List<Text> {
     + ["END {report.name}\n"]
 }
 
-fn header_line(report: Report, amendments: Int) -> Text {
+fn header_line(report: Report, amendments: Size) -> Text {
   claim result == grammar.plate_line(report, amendments)
 
   verdict = if report.verdict is :accepted {

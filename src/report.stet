@@ -284,3 +284,20 @@ proof fn have_same_controls(a: [Well], b: [Well], role: Role) {
 
   if a.size > 0 { have_same_controls(a[..a.size - 1], b[..b.size - 1], role) }
 }
+
+// **An amended report is just what END would have given.** `Session.apply` claims this much of
+// EXCLUDE before END, and of AMEND after it, and it's enough to settle the whole report.
+pub proof fn exclusions_settle_the_report(
+  sent: Plate,
+  positions: [Position],
+  excluded: Plate,
+  amended: Plate,
+) {
+  require excluded.has_same_terms(sent), excluded.is_after_excluding(sent, positions)
+  require amended.has_same_terms(sent), amended.is_after_excluding(sent, positions)
+
+  claim identical(excluded, amended)
+  claim if assess(excluded) returns first and assess(amended) returns second {
+    identical(first, second)
+  }
+}

@@ -10,7 +10,7 @@ import ./report { Report }
 import ./scoring
 
 // A plate that has been reported, and how many times it has been amended since.
-data EndedPlate { plate: Plate, amendments: Int }
+data EndedPlate { plate: Plate, amendments: Size }
 
 // It can't be copied, so a command can't be undone, or lost on a copy.
 pub unique type Session {
@@ -28,7 +28,7 @@ pub unique type Session {
     @layout == open.layout and @criteria is some(agreed) and identical(agreed, open.criteria)
   }
 
-  // **A plate is never corrected by a reference that was rejected or replaced,** or that was read
+  // **A plate never begins with a reference that stands rejected or replaced,** or that was read
   // at another size or under another test.
   claim if @plate is some(open) and open.bias_source is :reference(used) {
     @reference is some(kept) and identical(used, kept)
@@ -44,6 +44,21 @@ pub unique type Session {
   }
 
   claim if @plate is some(open) and @sets_reference { open.bias_source is :own }
+
+  // **No later plate loses a bias that was found with a well that's been amended out.**
+  claim if @ended is some(last) and @sets_reference {
+    identical(@last_reference, some(last.plate)) and @could_take_as_reference(last.plate)
+  }
+
+  claim @plate is none or @ended is none
+
+spec fn Session.could_take_as_reference(self, origin: Plate) -> Bool {
+  origin.bias_source is :own
+    and @layout is some(layout)
+    and is_same_size(layout, origin.layout)
+    and @criteria is some(agreed)
+    and is_same_test(agreed, origin.criteria)
+}
 
 // Whether `origin` passed its test, and the reference has its name and what its own polish found.
 spec fn is_made_from(reference: Reference, origin: Plate) -> Bool {
@@ -65,7 +80,7 @@ pub type Reply =
   | layout_set(Layout)
   | criteria_set
   | bias_set
-  | report(Report, amendments: Int)
+  | report(Report, amendments: Size)
 
 pub fn Session.new() -> Session {
   claim result.layout is none and result.criteria is none and result.plate is none
@@ -149,7 +164,9 @@ pub fn Session.apply(edit self, command: Command) -> Reply {
       and open.bias_source is :own
       and @sets_reference
   } else {
-    old @plate is not none or @plate is none
+    (old @plate is not none or @plate is none)
+      and @sets_reference
+        == (old @sets_reference and not (succeeds and (old self).loses_reference_to(command)))
   }
 
   // An open plate stays open, on the same terms, until END.
@@ -159,16 +176,37 @@ pub fn Session.apply(edit self, command: Command) -> Reply {
       and @sets_reference == old @sets_reference
   }
 
-  // END reports it and closes it, and nothing else but AMEND gives a report.
+  // END and AMEND report the plate that they keep, and nothing else gives a report.
   claim (succeeds and result is :report(_, _)) == (succeeds and command is :end_plate | :amend(_))
-  claim if succeeds and command is :end_plate and result is :report(sent, _) {
-    @plate is none and old @plate is some(ended) and identical(sent, report.assess(ended))
+  claim if succeeds and result is :report(sent, amendments) {
+    @plate is none
+      and @ended is some(last)
+      and identical(sent, report.assess(last.plate))
+      and amendments == last.amendments
   }
 
-  // The END of a reference puts it in place of the last, or leaves none if it's rejected. Nothing
-  // else gives a reference, so **one that's discarded never comes back.**
-  claim if command is :end_plate and old @sets_reference and old @plate is some(ended) {
-    identical(@last_reference, old @plate) and (@reference is not none) == report.passes_test(ended)
+  // END keeps the open plate as it was. **AMEND does to it just what EXCLUDE would have,** and is
+  // counted. Nothing else changes it, until the next plate begins.
+  claim if succeeds {
+    match command {
+      :end_plate =>
+        @ended is some(last) and identical(some(last.plate), old @plate) and last.amendments == 0
+      :amend(positions) => old @ended is some(before)
+        and @ended is some(after)
+        and after.plate.has_same_terms(before.plate)
+        and after.plate.is_after_excluding(before.plate, positions)
+        and after.amendments == before.amendments + 1
+      :begin_plate(_) | :begin_reference(_) => @ended is none
+      else => identical(@ended, old @ended)
+    }
+  }
+
+  // Each report of a reference puts it in place of the last, or leaves none if it's rejected.
+  // Nothing else gives a reference, so **one that's discarded never comes back.**
+  claim if succeeds and command is :end_plate | :amend(_) and old @sets_reference {
+    @ended is some(last)
+      and identical(@last_reference, some(last.plate))
+      and (@reference is not none) == report.passes_test(last.plate)
   } else if succeeds and (old self).loses_reference_to(command) {
     identical(@last_reference, old @last_reference) and @reference is none
   } else {
@@ -236,17 +274,19 @@ fn Session.begin(edit self, name: Str, is_reference: Bool) {
   @sets_reference = is_reference
 }
 
-// The plate has its own layout, criteria and source of bias, so what's been agreed since has no
-// part.
+// The plate has its own layout, criteria and source of bias, so later ones have no part in this.
 fn Session.amend(edit self, positions: [Position]) -> Reply {
   @check_between_plates()
   var last = @ended.take() else fail Refusal.no_plate
   last.plate.exclude_all(positions)
-  @conclude(last.plate, last.amendments + 1)
+  last.amendments += 1
+  @conclude(last.plate, last.amendments)
 }
 
 // Reports a plate, and keeps it for AMEND. Later plates go by a reference's latest report.
-fn Session.conclude(edit self, take plate: Plate, amendments: Int) -> Reply {
+fn Session.conclude(edit self, take plate: Plate, amendments: Size) -> Reply {
+  proved require @plate is none and if @sets_reference { @could_take_as_reference(plate) }
+
   finished = report.assess(plate)
   if @sets_reference {
     @reference = reference_from(finished)
@@ -259,6 +299,8 @@ fn Session.conclude(edit self, take plate: Plate, amendments: Int) -> Reply {
 
 // Amending the plate that it came from can't bring it back.
 fn Session.discard_reference(edit self) {
+  proved require @plate is none
+
   @reference = none
   @sets_reference = false
 }
