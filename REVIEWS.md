@@ -1,0 +1,83 @@
+# Reviews
+
+## 2027-01-08, at 45a993e
+
+### Bug: on a partly filled plate, a row's bias is left in, or half is moved to an unbiased row
+
+Eighteen compounds fill a plate column by column. There's no noise, and every sample is read. Row A
+reads 40 too low, the other seven rows have no bias, and B3 is a real active of 60.
+
+    LAYOUT NSSSF NSSSF NSSXF NSSXF NSSXF NSSXF NSSXF NSSXF
+    CRITERIA full_effect=higher min_controls=3 min_z_prime=0.5 min_score=50
+    PLATE p
+    READ A1 0 -40 -40 -40 100
+    READ B1 0   0  60   0 100
+    READ C1 0   0   0   0 100
+    READ D1 0   0   0   0 100
+    READ E1 0   0   0   0 100
+    READ F1 0   0   0   0 100
+    READ G1 0   0   0   0 100
+    READ H1 0   0   0   0 100
+    END
+
+**The right answer** is `promising=1`, with B3 at 60.00 and every other sample at 0.00. SPEC.md says
+that row bias is removed, and README.md that a sample loses the amount by which its row differs from
+the median row. Row B is level with six of the other seven. The program gives just that answer with
+a nineteenth compound, inactive, in C4.
+
+**The program** loses the active, with no warning:
+
+    PLATE p accepted reason=none z_prime=1 wells=40 promising=0 doubtful=0
+    WELL A2 sample -40 -20.00 both inactive
+    WELL B2 sample 0 -20.00 both inactive
+    WELL B3 sample 60 40.00 both inactive
+    WELL C2 sample 0 0.00 column_only inactive
+
+It does the same on a 96-well layout, after `AMEND C4` on the plate of nineteen, and under
+`BIAS reference` with a solvent plate of this layout and bias. Two more forms:
+
+- **False hits.** Make row B `NSSXF`, and have row A's samples read 60 and all others 0. All should
+  score 0.00, as they do with nineteen compounds. It gives `promising=3` and
+  `WELL A2 sample 60 60.00 both promising`, so it says that the row's bias was removed, and none was.
+- **Columns.** On `LAYOUT NSSSSSSSSSSF NSSSSSSSSSSF NSSXXXXXXXXF`, have column 2 read -40, A3 read 60
+  and all other samples 0. A3 should be 60.00 and promising. It's `40.00 both inactive`.
+
+README.md's warnings don't cover this. One line in eight or ten is off, and not half of them. And
+its "many gaps" can "occasionally leave" bias behind, where this gives bias to a line that had none.
+
+### Gaps, for the owner to decide
+
+README.md or NOTES.md allows each of these, and each was seen. The first five use four rows of
+`NSSSSF`, with N at 0, F at 100, `min_controls=2` and `min_score=50`, unless they say otherwise.
+
+1. **`AMEND` can make meaningless controls pass.** With both kinds reading 0, 0, 100, 100 down the
+   plate, `AMEND C1 D1 A6 B6` gets `accepted`, `z_prime=1` and a promising well. Only `amended=1` and
+   the excluded wells show it. Should there be a limit on amending controls, beyond `min_controls`?
+2. **A contaminated reference hides later actives.** If its row A reads 90, it's accepted, and a
+   later unbiased plate's A2, reading 100, is `10.00 both inactive`. Should a well that only the
+   correction pushed below the minimum be marked, as one that it lifted is?
+3. **A reference whose samples are all `NA` is used.** A later plate says `bias=reference`, and its
+   row that's biased by 60 gives four promising wells, each `uncorrected`. Should it be rejected?
+4. **Bias in a column of controls makes hits.** With N reading 25 too low, a sample of 40 is
+   `52.00 both promising`. The owner has settled that the samples' level is kept.
+5. **Under `own`, a mostly active line is lost.** A row of 100, 100, 100, 0 is all inactive, and so
+   is a dose series of 90, 55, 40, 0. The owner knows, and `BIAS` is the way round it.
+6. **Missing wells can leave bias behind, unflagged.** Of 1,000 noiseless 96-well plates with up to 20
+   points of bias in each line, none kept any with 20% of samples missing. With 30% missing, 2 had
+   scores over 5 points apart, and with 50%, 41 did, by up to 43.
+7. **An error can cost a slow reader its earlier reports.** Send 20 plates of 384 wells and a bad
+   line, wait 4 seconds, send one more line, and only then read. Eight reports arrive, and then a
+   reset with no `ERROR`. That's about 300 KB unread, and README.md speaks of a few megabytes and a
+   minute. It's how the server library closes, and a client that read while it sent lost nothing.
+
+### What else was tried, with no bug found
+
+- 1,500 random sessions of every command, eight at a time, against a model written for this review.
+  Some 33,000 reports agreed, including plates amended after a new `LAYOUT`, `CRITERIA` or `BIAS`,
+  and references that were amended, rejected or discarded. That model polishes as the program does,
+  so planted bias was the check on the polish. With no well missing, it was removed to within 0.01.
+- Odd numbers, well names and plate names, Unicode spaces, a byte-order mark, CR LF, no final newline,
+  a score and a Z′ at their minimums, and lines of 16,384 and 16,385 bytes.
+- The largest plate with the widest scores, 500 `AMEND`s of a largest plate, and 20 million blank lines.
+- A stranger's `AMEND`, HTTP and random bytes, a second server on the port, a stalled line, an error
+  in a long stream, a shutdown with a plate open, a restart, and a kill under the example client.
