@@ -240,8 +240,12 @@ again. To read the report before you type an `AMEND`, keep the client's input op
 ## What's proved, and what's tested
 
 The proofs follow a line from when it's read to when its reply is handed to the connection. They
-cover every call that finishes, and suppose that Stet's libraries do what they claim.
-src/grammar.stet is the protocol that they go by.
+don't show that the work finishes or that the reply arrives, and they suppose that Stet's libraries
+do what they claim. src/grammar.stet is the protocol that they go by.
+
+**It isn't proved that the polish finds the right bias,** on a plate or on a reference. That's only
+tested. The rules below hold whatever it finds, so a well that's reported as corrected may still be
+biased, and a real active may come out inactive.
 
 ### Proved
 
@@ -258,43 +262,44 @@ What's sent:
 - A plate begins empty, and its layout, criteria and source of bias can't change while it's open.
   `END` reports the open plate and closes it.
 - An `AMEND` that's taken does to the plate that ended last just what `EXCLUDE` would have, and its
-  report is just what `END` would then have given. Only `AMEND` changes that plate, and its count
-  goes up by one each time, from 0 at `END`.
+  report is just what `END` would then have given, apart from `amended=`, which counts that plate's
+  `AMEND`s. No other command changes that plate.
 - A `PLATE` follows the choice of `BIAS`, and a `REFERENCE` is reported as a plate is under `own`.
-- A plate is only ever corrected by the last reference that its connection had ended when the plate
-  began, with the bias that that one's polish found after its last `AMEND`. It's kept just if it then
-  passed its test, and just until the size or the controls' test changes.
-- A connection carries out each line once and in order, and none after a refused one. A refused line
-  may have been partly recorded, but that plate gets no report after it. Unless a read or a write fails,
-  each reply is sent once, and a refused line gets an error. So does input that ends with a plate
-  open.
+- A connection keeps only its latest reference, as last amended, and only if that passed its test.
+  A change to the layout's size or to the controls' test discards it.
+- Under `BIAS reference`, a plate loses the bias of the reference that was kept when it began.
+- A connection carries out each line once and in order. After a refused line it carries out nothing,
+  and gives no more reports.
+- Unless the connection fails, each reply is sent once, and an error is sent for a refused line, or
+  for input that ends with a plate open.
 
 What's reported:
 
 - A plate is accepted exactly when its usable controls pass the agreed test, and a plate that fails
   has no promising or doubtful well. Its Z′ and its reason follow the method above, in 64-bit floats.
-  The claims have their own copy of the formula, which shares only the library's sum with the code.
+  Excluded controls aren't tested, so an `AMEND` can make a rejected plate pass.
 - No well is promising unless its uncorrected score reaches the minimum, whatever bias is found.
 - On an accepted plate, each usable sample whose score reaches the minimum is promising if its
   uncorrected score does too, and otherwise doubtful. No other well is either. Each other status is
   given just when the protocol says.
-- Missing and excluded wells have no score, and influence nothing. Two plates with the same usable
-  wells, criteria and source of bias get the same verdict and Z′, and the same result for each of
-  those wells. As references, they pass on the same bias.
+- Missing and excluded wells have no score. The verdict, Z′, the other wells' results and a
+  reference's bias are all worked out as if those wells weren't on the plate. So leaving a well out
+  can change them, but what it read can't.
 - Under `none` or `reference`, what one sample of a `PLATE` reads never changes another well's score
   or status. Under `none`, each score is the uncorrected one, and no well is doubtful.
 - A usable well has a score exactly when the controls give a scale. The score is its own reading on
   that scale, less the bias that was found for its own row and column if it's a sample, rounded to
-  two places. Just the rows and columns with three usable samples or more on the plate that was
-  polished are corrected. **How much bias they have is only tested.**
+  two places.
+- A sample's row or column is reported as corrected exactly when it had three usable samples or more
+  on the plate that was polished.
 - The median of any list of numbers is halfway between its middle values.
 - A report has every well of the layout exactly once, with its own position, role and reading.
 - The text of a reply gives just what was worked out: the `PLATE` line's name, verdict, reason, Z′,
   counts and ending, with any `amended=`, every field of each `WELL` line, and the counts after
   `LAYOUT`.
 
-No index, conversion or sum of whole numbers in this program's code can panic, short of a count
-that passes 2^63.
+This program's own code can't crash on an index or a whole number that's out of range, short of a
+count that passes 2^63.
 
 ### Checked at run time
 
