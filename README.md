@@ -277,7 +277,7 @@ What's reported:
 
 - A plate is accepted exactly when its usable controls pass the agreed test, and a plate that fails
   has no promising or doubtful well. Its Z′ and its reason follow the method above, in 64-bit floats.
-  Excluded controls aren't tested, so an `AMEND` can make a rejected plate pass.
+  Excluded controls don't count, so an `AMEND` can make a rejected plate pass.
 - No well is promising unless its uncorrected score reaches the minimum, whatever bias is found.
 - On an accepted plate, each usable sample whose score reaches the minimum is promising if its
   uncorrected score does too, and otherwise doubtful. No other well is either. Each other status is
@@ -291,7 +291,7 @@ What's reported:
   that scale, less the bias that was found for its own row and column if it's a sample, rounded to
   two places.
 - A sample's row or column is reported as corrected exactly when it had three usable samples or more
-  on the plate that was polished.
+  on the plate that was polished: its own under `own`, and the reference under `reference`.
 - The median of any list of numbers is halfway between its middle values.
 - A report has every well of the layout exactly once, with its own position, role and reading.
 - The text of a reply gives just what was worked out: the `PLATE` line's name, verdict, reason, Z′,
