@@ -81,3 +81,59 @@ README.md or NOTES.md allows each of these, and each was seen. The first five us
 - The largest plate with the widest scores, 500 `AMEND`s of a largest plate, and 20 million blank lines.
 - A stranger's `AMEND`, HTTP and random bytes, a second server on the port, a stalled line, an error
   in a long stream, a shutdown with a plate open, a restart, and a kill under the example client.
+
+## 2027-01-08, at 97a6438, where the review above didn't look
+
+**No new bug was found.** The code hasn't changed since that review, so its bug is still open.
+
+### More gaps, for the owner to decide
+
+Each was seen, with `full_effect=higher min_controls=2 min_z_prime=0.5 min_score=50`. The first two
+use four rows of `NSSSSF`.
+
+8. **An empty cell moves readings to the wrong wells, and can make a false hit.** A row pasted from
+   a spreadsheet has two tabs where a well has no value, and they count as one. With `→` for a tab,
+   `READ B1→0→0→→0→0→100` puts the control's 100 in B5. The plate is accepted, with
+   `WELL B5 sample 100 100.00 both promising`, and the only sign is that B6 is `missing` and B3 isn't.
+   The protocol asks for `NA` there, and allows a short `READ`. Should an empty cell be refused?
+9. **Two gaps are enough to lose a small plate's actives,** where README.md speaks of "many". Here
+   column 2 reads 60 too high, and C4 and D5 are real actives of 60:
+
+       PLATE p
+       READ A1 0 NA 0  0  0 100
+       READ B1 0 60 0  0  0 100
+       READ C1 0 60 0 60  0 100
+       READ D1 0 60 0  0 60 100
+       END
+       AMEND B3
+
+   `END` rightly finds both. After the `AMEND`, both are `45.00 both inactive`, and so is A3, which
+   read 0. It isn't counted as a bug, since a plain median polish that takes rows first settles in
+   the same place, and it's rare: with noise of sd 2, 7 such plates in 1,000 didn't report two hits.
+   Should a well that read as a hit be marked when it isn't one, as gap 2 also asks?
+10. **One active row can move every other row's score.** On six rows of `NSSSSSSF`, rows A and F
+    read 30 too high, row C is all actives of 100, and D4 reads 40. Every inactive sample is raised
+    by 15, and D4 is `55.00 both doubtful`. README.md warns of half the rows reading as active, and
+    biased rows count toward that half.
+11. **A client is dropped with about 450 KB unread,** where README.md says "a few megabytes". Send
+    30 plates of 384 wells, with no bad line, and wait 90 seconds before reading. Eight reports
+    arrive, and then a reset. With 25 plates, all arrive. A client that steadily read a long backlog
+    at 2 KB a second was dropped too, and one at 5 KB wasn't. It's the server library's time limit.
+12. **A shutdown in a long stream often gives no `ERROR stopping`,** even to a client that's reading.
+    Eleven of twelve got none. Each ended on a whole report, and example/send.py exited with 1. It's
+    how the server library stops.
+
+### What else was tried, with no bug found
+
+- **Planted bias together with planted actives,** on over 200,000 plates: one line, both edges, a
+  gradient and stripes. On full plates of 24 to 384 wells with no noise, and under half of each line
+  active, every score was right to within a point, even beside readings of 5e29. Plates of 48 and 96
+  wells were as good with up to three gaps. An L-shaped layout and a checkerboard sometimes kept
+  bias, as in gap 6.
+- **The time limits, on the real clock.** An open plate and an ended one both survived 58 minutes of
+  silence, and `ERROR idle` came at the hour. Blank lines kept a plate past it. A line that arrived in
+  pieces over 270 seconds was taken, and one that stalled was dropped at 60.
+- **Load.** 2,000 plates open at once, 300 clients streaming the largest plates, 270,000 reports with
+  memory under 4 MB, floods of `LAYOUT` and `EXCLUDE`, and 100 clients on 64 file descriptors.
+- **Input.** A session cut at every byte, the same session twice, one inside another's open plate,
+  and the server's replies sent back to it. Also IPv6, port 0 and a port that's out of range.
