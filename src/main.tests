@@ -675,3 +675,53 @@ test "amending a plate leaves the reference alone" with scenarios {
     expect send("a", dose_series) == series
   })
 }
+
+// The commands for a plate with no bias or actives, apart from what this line says of row B.
+fn quiet_plate(read_b: Str) -> Text {
+  four_row_plate("PLATE p", "0 0 0 0 0 100", "0 0 0 0 0 100")
+    .replace("READ B1 0 0 0 0 0 100", read_b)
+}
+
+test "a row with an empty cell is refused, and the client is told to write NA" with scenarios {
+  line = each(
+    "READ B1\t0\t0\t\t0\t0\t100",
+    "READ B1\t0\t0\t \t0\t0\t100",
+    "READ B1\t\t0\t0\t0\t0\t100",
+    "READ B1 \t0\t0\t0\t0\t100",
+  )
+  with_server(() => {
+    _ = send("a", four_rows + criteria)
+    reply = write_bytes("a", quiet_plate(line), 1s)
+    lines = reply.bytes().utf8_lossy().lines()
+    expect lines[0].starts_with("ERROR bad_reading line 5: ")
+    expect lines[0].ends_with("write NA for an empty cell")
+    expect lines.size == 1 and reply.is_closed()
+  })
+}
+
+test "tabs and spaces that leave no cell empty between readings are taken" with scenarios {
+  (line, counts, b3, missing) = each(
+    ("READ B1\t0\t0\tNA\t0\t0\t100", "promising=0", "NA NA NA missing", "B3"),
+    ("READ\t\tB1 0\t  0\t 80   0\t0\t100\t\t", "promising=1", "80 80.00 both promising", ""),
+    ("READ B1\t0\t0\t80\t\t\t", "promising=1", "80 80.00 column_only promising", "B4 B5 B6"),
+  )
+  with_server(() => {
+    lines = report_for(four_rows + criteria + quiet_plate(line))
+    expect lines[0].ends_with(" {counts} doubtful=0")
+    expect lines.has("WELL B3 sample {b3}")
+    expect wells_that_are("missing", lines) == missing
+  })
+}
+
+test "a list of wells may have any number of tabs" with scenarios {
+  commands = quiet_plate("READ B1 0 0 0 0 0 100\nEXCLUDE\t\tD2\t\tD3")
+  with_server(() => {
+    expect wells_that_are("excluded", report_for(four_rows + criteria + commands)) == "D2 D3"
+    amended = send("a", "AMEND\t\tA2 \tA3\n").lines().map(line => Text(line))
+    expect wells_that_are("excluded", amended) == "A2 A3 D2 D3"
+  })
+}
+
+fn wells_that_are(status: Str, report: [Text]) -> Text {
+  report.filter(line => line.ends_with(" {status}")).map(line => Text(line[5..7])).join(" ")
+}
