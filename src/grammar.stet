@@ -9,6 +9,11 @@ import ./quality { Criteria }
 import ./report { Report, WellResult }
 import ./session { Reply }
 
+pub spec fn is_line(text: Str) -> Bool {
+  words = text.words().list()
+  is_command(words) and not (words is ["READ", ..] and has_empty_cell(text.bytes))
+}
+
 pub spec fn is_command(words: [Str]) -> Bool {
   match words {
     [] | ["END"] => true
@@ -19,6 +24,16 @@ pub spec fn is_command(words: [Str]) -> Bool {
     ["READ", first, _, ..] => is_well(first) and every word in words[2..] { is_reading(word) }
     ["EXCLUDE" | "AMEND", _, ..] => every word in words[1..] { is_well(word) }
     else => false
+  }
+}
+
+// Whether some tab, between a READ's well and its last value, doesn't come straight after a word.
+pub spec fn has_empty_cell(line: [u8]) -> Bool {
+  any at in 1..line.size {
+    line[at] == '\t'
+      and line[at - 1].is_space()
+      and line[..at].word_list().size >= 2
+      and line[at..].word_list().size >= 1
   }
 }
 

@@ -23,7 +23,7 @@ pub type Command =
 
 pub fn parse(line: [u8]) -> Command {
   // Just the lines that README.md describes are taken, and each is taken to mean what it says.
-  claim succeeds == (line.utf8() is some(text) and grammar.is_command(text.words().list()))
+  claim succeeds == (line.utf8() is some(text) and grammar.is_line(text))
   claim if succeeds {
     line.utf8() is some(text) and grammar.means(text.words().list(), result)
   }

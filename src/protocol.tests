@@ -83,3 +83,29 @@ test "AMEND takes the list that EXCLUDE does" {
   expect parse(each("AMEND", "amend A1")) fails :bad_command
   expect parse("AMEND A1 {each("x", "a1", "A0", "A97", "BM1")}") fails :no_such_well
 }
+
+table Padding | text: Str {
+  bare        | ""
+  space       | " "
+  spaces      | "   "
+  return_mark | "\r"
+  form_feed   | "\u{c}"
+}
+
+// A spreadsheet's cell, which may hold white space around its value or in place of one.
+data Cell { before: Padding, value: u8?, after: Padding }
+
+test "each cell of a pasted row goes to its own well, or the row is refused" (cells: [Cell; 4]) {
+  var line = "READ{each(" ", "\t", " \t\t")}B1"
+  for cell in cells {
+    line += "\t{cell.before.text}{cell.value.map(value => "{value}") else ""}{cell.after.text}"
+  }
+
+  last = cells.find_last_where(cell => cell.value is not none) else return
+  if cells[..last].all(cell => cell.value is not none and cell.after is :bare) {
+    readings = cells[..last + 1].map(cell => cell.value.map(value => Reading(F64(value))))
+    expect parse(line) == :record(Position { row: 1, column: 0 }, readings)
+  } else {
+    expect parse(line) fails :bad_reading
+  }
+}
