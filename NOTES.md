@@ -39,9 +39,10 @@
 15. Apart from its `amended=` field, an amended report is just what `END` would have given had those
     wells been excluded before it, whatever `LAYOUT`, `CRITERIA` or `BIAS` has been sent since.
 16. Only a report from `AMEND` has `amended=`, which counts that plate's `AMEND`s from 1. A client
-    that never sends `AMEND` gets the replies that it did before there was one, as quickly.
+    that never sends `AMEND` gets the replies that it would if there were no such command, as quickly.
 17. Amending a reference leaves later plates the reference that they'd have had if those wells had
     been excluded before its `END`. So it never brings back one that was discarded.
+18. An empty cell between tabs never moves a reading to another well.
 
 ## Other rules
 
@@ -56,6 +57,7 @@
 - Criteria are compared as numbers, so `0.50` for `0.5`, or `-0` for `0`, keeps the reference.
 - A reference that's accepted with no usable samples still replaces the last, and corrects nothing.
 - A rejected plate's scores follow the choice of `BIAS`, as an accepted plate's do.
+- A `READ` with an empty cell, whose well's name is malformed too, gets `no_such_well`.
 - `READ A1 NA` counts as that well's one reading. Excluding a well twice is harmless.
 - An `X` well may be read, since instruments read every well. It's reported as `excluded`.
 - A well that's both excluded and missing is reported as `excluded`.

@@ -58,6 +58,11 @@ number of plates, one at a time. Either can be sent again between plates.
 
 Rows are `A` to `Z` and then `AA` onward. `B07` means `B7`, and is reported as `B7`.
 
+Words are separated by spaces or tabs, so a row can be pasted from a spreadsheet. **Write `NA` for an
+empty cell.** In a `READ`, between the well's name and the last value, every tab must come straight
+after a word, or the line is refused as `bad_reading`. With spaces alone, a value that's left out
+can't be noticed, and each later reading goes to the well on its left.
+
 A report is a `PLATE` line, a `WELL` line for each well in row order, and an `END` line.
 
     PLATE name accepted|rejected reason=… z_prime=… wells=… promising=… doubtful=…
@@ -252,7 +257,7 @@ biased, and a real active may come out inactive.
 What's sent:
 
 - A line is taken exactly when it fits the limit on size, and is a well-formed command that's allowed
-  at that point.
+  at that point. So a `READ` with an empty cell between tabs, before its last value, is refused.
 - `LAYOUT`, `CRITERIA` and `BIAS` put in force what was sent, and each letter gives the role of the
   well in its place. A well's name means that well and no other. A connection starts with `own` and
   no reference.

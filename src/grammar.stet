@@ -9,6 +9,7 @@ import ./quality { Criteria }
 import ./report { Report, WellResult }
 import ./session { Reply }
 
+// Whether a line is a command. Only in a READ does it matter how the words are separated.
 pub spec fn is_line(text: Str) -> Bool {
   words = text.words().list()
   is_command(words) and not (words is ["READ", ..] and has_empty_cell(text.bytes))

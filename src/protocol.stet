@@ -29,7 +29,22 @@ pub fn parse(line: [u8]) -> Command {
   }
 
   text = line.utf8() else fail Refusal.bad_command
-  parse_words(text.words().list())
+  command = parse_words(text.words().list())
+  if command is :record(_, _) and has_empty_cell(text) { fail Refusal.bad_reading }
+  command
+}
+
+// A spreadsheet puts a tab after each cell. If an empty one were passed over as white space, every
+// later reading would go to the well on its left.
+fn has_empty_cell(read: Str) -> Bool {
+  claim if read.words().list() is ["READ", _, ..] { result == grammar.has_empty_cell(read.bytes) }
+
+  cells = read.trim().trim_prefix("READ").trim_start()
+  for at in 1..cells.size {
+    if cells[at] == '\t' and cells[at - 1].is_space() { return true }
+  }
+
+  false
 }
 
 fn parse_words(words: [Str]) -> Command {

@@ -77,6 +77,10 @@ test "one bad word spoils a whole line" {
   expect parse(each("EXCLUDE A1 A2 x", "EXCLUDE x A1 A2")) fails :no_such_well
 }
 
+test "a bad well is named ahead of an empty cell" {
+  expect parse(each("READ b1\t\t0", "READ\t\t0\t\t0")) fails :no_such_well
+}
+
 test "AMEND takes the list that EXCLUDE does" {
   :exclude(positions) = parse("EXCLUDE A1 C03 BL96 A1") else panic("that's an exclusion")
   expect parse("AMEND A1 C03 BL96 A1") == :amend(positions)

@@ -6,7 +6,7 @@ pub table Refusal  | advice: Str {
   too_few_controls | "a layout needs at least two N wells and two F wells"
   bad_criteria     | "give full_effect=higher|lower min_controls=2.. min_z_prime=0..1 min_score=N"
   bad_name         | "a plate's name can't hold control characters"
-  bad_reading      | "a reading is NA, 0, or a number from 1e-30 to 1e30 of either sign"
+  bad_reading      | "a reading is NA, 0, or a number from 1e-30 to 1e30 of either sign; write NA for an empty cell"
   no_such_well     | "that well isn't in the layout"
   already_read     | "a well is read once for each plate"
   no_layout        | "send LAYOUT before PLATE"
