@@ -1,3 +1,5 @@
+import random
+
 // Corrects a grid of scores, in which a dot is a gap.
 fn corrected(grid: [Str], round_limit: Int = max_rounds) -> List<(F64, Correction)> {
   var samples = List<Sample>()
@@ -104,4 +106,74 @@ test "with gaps, a polish can settle and leave bias behind" {
     "0 0 0 40 40 .",
   ]
   expect scores(grid) == ("-20 -20 20 20 20 ".repeat(3) + "20 20 20 60 60 ".repeat(3)).trim()
+}
+
+// The usable wells of some plates of up to 8 by 10 samples, from nearly empty to full. Each row has
+// its own share of gaps, so that long rows and short ones are mixed.
+fn plates_with_gaps(edit rng: random.Rng) -> List<List<Position>> {
+  List.filled_by(20, _ => {
+    var wells = List<Position>()
+    columns = 1 + rng.below(10)
+    for row in 0..1 + rng.below(8) {
+      share = [0.15, 0.3, 0.6, 1.0][rng.below(4)]
+      for column in 0..columns {
+        if rng.float() < share { wells.push(Position { row, column }) }
+      }
+    }
+
+    wells
+  })
+}
+
+// Corrects samples that score as given. Rows are taken for columns if it's turned.
+fn scores_at(wells: [Position], is_turned: Bool, score_of: fn(Position) -> Int) -> List<F64> {
+  samples = wells.map(well => Sample {
+    position: if is_turned { Position { row: well.column, column: well.row } } else { well },
+    score: F64(score_of(well)),
+  })
+
+  found = estimate(samples)
+  samples.map(sample => found.remove_from(sample).0)
+}
+
+test "whatever the gaps, a lone biased line is leveled and no other sample moves" (
+  seed: u32,
+  level: i8,
+  bias: i8,
+) {
+  is_turned = each(false, true)
+  var rng = random.new(seed)
+  for wells in plates_with_gaps(edit rng) {
+    rows = Set.of(wells.map(well => well.row))
+    for biased in rows {
+      size = wells.count(well => well.row == biased)
+      if size < 3 or 2 * size >= wells.size or rows.size < 3 { continue }
+      expect scores_at(wells, is_turned, well => Int(level) + Int(well.row == biased) * bias)
+        == wells.map(_ => F64(level))
+    }
+  }
+}
+
+test "whatever the gaps, a few active wells on a plate with no bias move no sample" (
+  seed: u32,
+  level: i8,
+) {
+  is_turned = each(false, true)
+  var rng = random.new(seed)
+  for wells in plates_with_gaps(edit rng) {
+    // They're under half of the plate, and of each line that has three samples or more.
+    var effects = Map<Position, Int>()
+    for well in wells {
+      row = wells.filter(other => other.row == well.row)
+      column = wells.filter(other => other.column == well.column)
+      has_room = 2 * (effects.size + 1) < wells.size and [row, column].all(line => {
+        line.size < 3 or 2 * (line.count(other => effects.has(other)) + 1) < line.size
+      })
+
+      if has_room and rng.below(2) == 0 { effects[well] = rng.below(200) - 50 }
+    }
+
+    expect scores_at(wells, is_turned, well => Int(level) + (effects.get(well) else 0))
+      == wells.map(well => F64(Int(level) + (effects.get(well) else 0)))
+  }
 }
