@@ -43,6 +43,11 @@
 17. Amending a reference leaves later plates the reference that they'd have had if those wells had
     been excluded before its `END`. So it never brings back one that was discarded.
 18. An empty cell between tabs never moves a reading to another well.
+19. With no noise or actives, a lone biased row is leveled and no other sample moves, whatever the
+    gaps. It needs three or more usable samples, under half of the plate's, and two other rows with
+    at least one. Likewise a column.
+20. Counting the lines that have one or two usable samples changes neither the bias that's found,
+    nor how quickly, on a plate that has no such line.
 
 ## Other rules
 

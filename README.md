@@ -122,6 +122,22 @@ The readings can't tell a biased line from a line of active compounds, so the ru
 - **A real active in a line that's biased toward no effect can come out doubtful.**
 - **A line that's mostly active can still come out inactive.**
 
+**A row with one or two usable samples isn't corrected, but it counts as a row** when the median row
+is found. It stands at the median of three values: its samples' scores, less what the polish took
+from their columns, and the median of all the plate's samples for each one that it lacks. So one
+active well can't make it look biased. The median row is never put above both that median of the
+samples and every longer row, nor below them all. Columns are counted in the same way.
+
+So with no noise or actives, a lone biased row is leveled and no other sample moves, whatever the
+gaps. It needs three usable samples or more, under half of the plate's, and two other rows that have
+at least one. Likewise a column. Short of that, **the readings can't tell which lines are the biased
+ones,** and the report doesn't flag it:
+
+- With only one other row, the two can meet halfway, so that both are off by half of the bias.
+- If biased lines hold half of the samples or more, their bias can be taken for the samples' level,
+  and kept.
+- A short line whose two samples are both active counts as a biased one.
+
 And on a plate with many gaps, the polish can occasionally leave 20 points of bias or more behind.
 The report doesn't flag that.
 
@@ -315,7 +331,8 @@ scale. If they didn't, that connection would end with no report.
 
 - **The size of the bias.** test/reference.py compares some 1,500 made-up plates with a plain model,
   under all three choices, and amends a third of them. Other tests plant a bias, or check that a
-  polish that settles leaves every row and column level.
+  polish that settles leaves every row and column level. Plates with gaps are drawn at random, to
+  check that a lone biased line is leveled, and that a few actives move no other sample.
 - **That rounding does no harm.** Z′ is compared with whole-number arithmetic. Controls that are a
   last digit apart are tried for a scale that runs the agreed way.
 - **How words are written.** That covers the names of roles, statuses and corrections, that a column

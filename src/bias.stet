@@ -45,8 +45,10 @@ pub fn estimate(samples: [Sample], round_limit: Int = max_rounds) -> Bias {
   // Taking out the plate's level first puts the samples of a short line among all the others.
   level = stats.median(samples.map(sample => sample.score))
   var residuals = samples.map(sample => sample.score - level)
-  var rows = long_lines(samples, sample => sample.position.row)
-  var columns = long_lines(samples, sample => sample.position.column)
+  all_rows = sort_into_lines(samples, sample => sample.position.row)
+  all_columns = sort_into_lines(samples, sample => sample.position.column)
+  var rows = all_rows.filter(line => line.is_long())
+  var columns = all_columns.filter(line => line.is_long())
   spec first_rows = rows
   spec first_columns = columns
   for _ in 0..round_limit {
@@ -57,13 +59,15 @@ pub fn estimate(samples: [Sample], round_limit: Int = max_rounds) -> Bias {
     if max(row_change, column_change) < settled_below { break }
   }
 
-  Bias { rows: centered_effects(rows), columns: centered_effects(columns) }
+  Bias {
+    rows: centered_effects(rows, short_effects(all_rows, residuals)),
+    columns: centered_effects(columns, short_effects(all_columns, residuals)),
+  }
 }
 
-// Sorts the samples into lines, and returns the lines that have enough of them.
-fn long_lines(samples: [Sample], line_of: fn(Sample) -> Int) -> List<Line> {
+fn sort_into_lines(samples: [Sample], line_of: fn(Sample) -> Int) -> List<Line> {
   claim every number: Int {
-    result.any(line => line.number == number)
+    result.any(line => line.number == number and line.is_long())
       == (samples.count(sample => line_of(sample) == number) >= 3)
   }
 
@@ -88,8 +92,10 @@ fn long_lines(samples: [Sample], line_of: fn(Sample) -> Int) -> List<Line> {
     lines.get_or_insert(number, Line { number, members: [] }).members.push(index)
   }
 
-  lines.values().filter(line => line.members.size >= fewest_samples)
+  lines.values()
 }
+
+fn Line.is_long(self) -> Bool { @members.size >= fewest_samples }
 
 fn Line.is_within(self, sample_count: Int) -> Bool {
   @members.size >= 1 and @members.all(index => 0 <= index < sample_count)
@@ -118,14 +124,36 @@ fn subtract_medians(edit lines: [Line], edit residuals: [F64]) -> F64 {
   largest
 }
 
-// An effect that all lines share isn't bias. It's the samples' level against the controls.
-fn centered_effects(lines: [Line]) -> Map<Int, F64> {
+// The effects of the lines that are too short to polish. The plate's level stands in for each
+// sample that such a line lacks, so that one active compound can't make it look biased.
+fn short_effects(lines: [Line], residuals: [F64]) -> List<F64> {
+  proved require every line in lines { line.is_within(residuals.size) }
+
+  lines.filter(line => not line.is_long()).map(line => {
+    var values = line.members.map(index => residuals[index])
+    values.grow_to(fewest_samples, 0.0)
+    stats.median(values)
+  })
+}
+
+// An effect that all lines share isn't bias. It's the samples' level against the controls. Short
+// lines aren't corrected, but they do count in finding which lines are typical.
+fn centered_effects(lines: [Line], short: [F64]) -> Map<Int, F64> {
   claim every number: Int {
     result.has(number) == lines.any(line => line.number == number)
   }
 
   if lines.is_empty() { return Map() }
-  typical = stats.median(lines.map(line => line.effect))
+  effects = lines.map(line => line.effect)
+
+  // Short lines that stand beyond the plate's level and every long line may just be active wells.
+  var low = 0.0, high = 0.0
+  for effect in effects {
+    low = min(low, effect)
+    high = max(high, effect)
+  }
+
+  typical = min(max(stats.median(effects + short), low), high)
   Map.of(lines, line => (line.number, line.effect - typical))
 }
 

@@ -47,6 +47,33 @@ test "a well doesn't become active because its only neighbor is low" {
   expect scores(["0 0 0", "0 0 0", "0 0 0", "0 -120"]) == "0 0 0 0 0 0 0 0 0 0 -120"
 }
 
+test "a short row of active wells doesn't move the only other row" {
+  expect scores(["0 0 0 0", "80"]) == "0 0 0 0 80"
+  expect scores(["0 0 0 0 0", "80 80"]) == "0 0 0 0 0 80 80"
+}
+
+test "actives in most of the short rows don't hide a long row's bias" {
+  expect scores(["40 40 40", "0 0", "0 0", "0 0", "0 0", "80 0", "0 80", "80 0", "0 80", "80 0"])
+    == "0 0 0 0 0 0 0 0 0 0 0 80 0 0 80 80 0 0 80 80 0"
+}
+
+test "a short column counts where it stands, though a biased row and column move the plate's level" {
+  expect scores(["-80 -40 -40", "-40 0 0", "-40 0", "-40 0", "-40 0", "-40 0", "-40 0", "-40 0"])
+    == "0 ".repeat(18).trim()
+}
+
+test "with only one other row, a biased row keeps half of its bias" {
+  expect scores(["60 60 60", ". . . 0 0 0 0"]) == "30 ".repeat(7).trim()
+}
+
+test "a short row of two actives counts as a biased one" {
+  expect scores(["40 40 40", "0 0 0", "0 0 0", ". . . 80 80"]) == "20 ".repeat(9) + "80 80"
+}
+
+test "a biased row that has most of the samples is taken for the plate's level" {
+  expect scores(["60 60 60 60", "0", ". 0"]) == "60 60 60 60 0 0"
+}
+
 test "an absurd score doesn't spread" {
   expect scores(["1e60 5 5", "5 5 5", "5 5 5"]) == "1e+60 5 5 5 5 5 5 5 5"
 }

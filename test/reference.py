@@ -57,7 +57,17 @@ def polish(scores):
                 largest = max(largest, abs(step))
         if largest < 0.0001:
             break
-    return [{key: axis[key] - median(axis.values()) for key in axis} for axis in effects]
+
+    def centered(axis):
+        long = list(effects[axis].values())
+        short = [
+            median([*map(residual, wells), 0, 0][:3]) for wells in lines[axis].values() if len(wells) < 3
+        ]
+        bounds = min(long + [0]), max(long + [0])
+        typical = median([median(long + short), *bounds])
+        return {key: effect - typical for key, effect in effects[axis].items()}
+
+    return [centered(axis) if effects[axis] else {} for axis in (0, 1)]
 
 
 def model(layout, usable, criteria, given_bias):
