@@ -420,13 +420,34 @@ test "a new reference replaces the last, and a rejected one leaves none" with sc
   })
 }
 
-test "a reference with no usable samples corrects nothing" with scenarios {
+const no_samples = "0 NA NA NA NA 100"
+
+test "a reference with no usable samples gets its report, and leaves none" with scenarios {
   with_server(() => {
-    _ = send_reference("a")
-    _ = send("a", four_row_plate("REFERENCE bare", "0 NA NA NA NA 100", "0 NA NA NA NA 100"))
-    lines = send("a", dose_series).lines()
-    expect lines[0].ends_with(" bias=reference reference=bare")
-    expect lines.has("WELL A4 sample 60 60.00 uncorrected promising")
+    _ = send("a", "{four_rows}{criteria}BIAS reference\n{each("", solvent)}")
+    expect first_line(send("a", four_row_plate("REFERENCE r", no_samples, no_samples)))
+      == "PLATE r accepted reason=none z_prime=1 wells=24 promising=0 doubtful=0"
+    expect lacks_reference("a")
+  })
+}
+
+const three_samples: Text = four_row_plate("REFERENCE r", "0 0 0 0 NA 100", no_samples)
+
+test "a reference that measured one row is kept, and corrects just that row" with scenarios {
+  with_server(() => {
+    _ = send_reference("a", three_samples)
+    lines = send("a", four_row_plate("PLATE p", "0 0 0 0 0 100", "0 0 0 0 0 100")).lines()
+    expect lines.has("WELL A2 sample 0 0.00 row_only inactive")
+    expect lines.has("WELL B2 sample 0 0.00 uncorrected inactive")
+  })
+}
+
+test "a reference that's amended until it measures no line leaves none" with scenarios {
+  with_server(() => {
+    _ = send_reference("a", three_samples)
+    expect first_line(send("a", "AMEND A4\n"))
+      == "PLATE r accepted reason=none z_prime=1 wells=24 promising=0 doubtful=0 amended=1"
+    expect lacks_reference("a")
   })
 }
 
