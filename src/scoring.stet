@@ -38,6 +38,15 @@ pub spec fn is_bias_of(found: Bias, measurements: [Measurement], source: BiasSou
   identical(found, bias_from(source, scale, measurements))
 }
 
+// Whether some row or some column has three usable samples or more.
+pub spec fn measures_a_line(measurements: [Measurement]) -> Bool {
+  samples = measurements.filter(each => each.role is :sample)
+  any well in samples {
+    samples.count(each => each.position.row == well.position.row) >= 3
+      or samples.count(each => each.position.column == well.position.column) >= 3
+  }
+}
+
 // How much bias a plate has of its own is left to `bias.estimate`, which is given just the samples.
 spec fn bias_from(source: BiasSource, scale: Scale, measurements: [Measurement]) -> Bias {
   match source {

@@ -43,6 +43,9 @@ pub unique type Session {
       and is_same_test(agreed, origin.criteria)
   }
 
+  // **A reference that's kept has found the bias of some row or column.**
+  claim if @reference is some(kept) { kept.bias.rows.size + kept.bias.columns.size > 0 }
+
   claim if @plate is some(open) and @sets_reference { open.bias_source is :own }
 
   // **No later plate loses a bias that was found with a well that's been amended out.**
@@ -201,12 +204,13 @@ pub fn Session.apply(edit self, command: Command) -> Reply {
     }
   }
 
-  // Each report of a reference puts it in place of the last, or leaves none if it's rejected.
-  // Nothing else gives a reference, so **one that's discarded never comes back.**
+  // Each report of a reference puts it in place of the last, or leaves none if it's rejected or
+  // measured no line. Nothing else gives a reference, so **one that's discarded never comes back.**
   claim if succeeds and command is :end_plate | :amend(_) and old @sets_reference {
     @ended is some(last)
       and identical(@last_reference, some(last.plate))
-      and (@reference is not none) == report.passes_test(last.plate)
+      and (@reference is not none)
+        == (report.passes_test(last.plate) and scoring.measures_a_line(last.plate.measurements()))
   } else if succeeds and (old self).loses_reference_to(command) {
     identical(@last_reference, old @last_reference) and @reference is none
   } else {
