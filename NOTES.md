@@ -48,6 +48,8 @@
     at least one. Likewise a column.
 20. Counting the lines that have one or two usable samples changes neither the bias that's found,
     nor how quickly, on a plate that has no such line.
+21. A reference on which no row and no column has three usable samples, as sent or as amended, leaves
+    the connection with no reference, as a rejected one does.
 
 ## Other rules
 
@@ -60,7 +62,6 @@
 - An `AMEND` with no wells, or with a word that can't name one, gets that error before `plate_open`
   or `no_plate`. A well that's just off the plate is noticed after them.
 - Criteria are compared as numbers, so `0.50` for `0.5`, or `-0` for `0`, keeps the reference.
-- A reference that's accepted with no usable samples still replaces the last, and corrects nothing.
 - A rejected plate's scores follow the choice of `BIAS`, as an accepted plate's do.
 - A `READ` with an empty cell, whose well's name is malformed too, gets `no_such_well`.
 - `READ A1 NA` counts as that well's one reading. Excluding a well twice is harmless.

@@ -156,10 +156,14 @@ under `own`, and sending it doesn't change the choice. Its bias is kept in score
 and without its overall level. A row or a column is corrected just when it had three usable samples
 or more on the reference, however few it has on the later plate.
 
-An accepted reference serves any number of plates on its connection, until one of these is sent:
+A reference is kept if it's accepted, and some row or column of it has three usable samples or more.
+Otherwise it gets its report as usual, and leaves the connection with no reference. **Where a
+reference covers only some lines, the correction field is the only sign:** a later plate still says
+`bias=reference`, and keeps the bias of the other lines, which can make false hits.
 
-- Another reference, or an `AMEND` of this one. That replaces it if it's accepted, and leaves none if
-  it's rejected.
+A reference that's kept serves any number of plates on its connection, until one of these is sent:
+
+- Another reference, or an `AMEND` of this one. That replaces it, or leaves none if it isn't kept.
 - A `LAYOUT` with a different number of rows or columns. Its letters don't matter.
 - A `CRITERIA` that changes `full_effect`, `min_controls` or `min_z_prime`.
 
@@ -250,8 +254,9 @@ The plate is rejected, and then accepted. Most of the wells are left out here:
   since. Wells are named as in `EXCLUDE`, on that layout.
 - `AMEND` is refused as `plate_open` within a plate, and as `no_plate` if none has ended.
 - A reference can be amended too, and later plates go by its latest report: they lose the bias that
-  was found without those wells, and have no reference if it's now rejected. One that a `LAYOUT` or
-  `CRITERIA` has discarded still gets its report, but stays discarded.
+  was found without those wells, and have no reference if it's now rejected, or has no line left
+  with three usable samples. One that a `LAYOUT` or `CRITERIA` has discarded still gets its report,
+  but stays discarded.
 
 The plate is lost with its connection, so after any error, or an hour of silence, it has to be sent
 again. To read the report before you type an `AMEND`, keep the client's input open:
@@ -286,8 +291,9 @@ What's sent:
   report is just what `END` would then have given, apart from `amended=`, which counts that plate's
   `AMEND`s. No other command changes that plate.
 - A `PLATE` follows the choice of `BIAS`, and a `REFERENCE` is reported as a plate is under `own`.
-- A connection keeps only its latest reference, as last amended, and only if that passed its test.
-  A change to the layout's size or to the controls' test discards it.
+- A connection keeps only its latest reference, as last amended, and exactly when that passed its
+  test and has a row or a column with three usable samples or more. A change to the layout's size or
+  to the controls' test discards it.
 - Under `BIAS reference`, a plate loses the bias of the reference that was kept when it began.
 - A connection carries out each line once and in order. After a refused line it carries out nothing,
   and gives no more reports.

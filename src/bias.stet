@@ -30,6 +30,8 @@ data Line { number: Int, members: List<Int>, effect: F64 = 0.0 }
 
 pub fn Bias.empty() -> Bias { Bias { rows: Map(), columns: Map() } }
 
+pub fn Bias.is_empty(self) -> Bool { @rows.is_empty() and @columns.is_empty() }
+
 pub fn estimate(samples: [Sample], round_limit: Int = max_rounds) -> Bias {
   // Just the rows and columns that have three samples or more are corrected.
   claim every row: Int {

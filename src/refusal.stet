@@ -11,7 +11,7 @@ pub table Refusal  | advice: Str {
   already_read     | "a well is read once for each plate"
   no_layout        | "send LAYOUT before PLATE"
   no_criteria      | "send CRITERIA before PLATE"
-  no_reference     | "BIAS reference needs an accepted REFERENCE for this layout and test"
+  no_reference     | "BIAS reference needs an accepted REFERENCE for this layout and test, with three usable samples in some row or column"
   no_plate         | "send PLATE first"
   plate_open       | "send END for the open plate first"
   too_long         | "a line has at most 16384 bytes"

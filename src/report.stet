@@ -125,6 +125,12 @@ pub fn assess(plate: Plate) -> Report {
   }
 
   claim scoring.is_bias_of(result.bias, plate.measurements(), plate.bias_source)
+
+  // The polish of a plate that passes finds some bias exactly when there's a line to measure.
+  claim if plate.bias_source is :own and passes_test(plate) {
+    result.bias.is_empty() == not scoring.measures_a_line(plate.measurements())
+  }
+
   claim result.name == plate.name and identical(result.bias_source, plate.bias_source)
 
   analysis = scoring.analyze(plate.measurements(), plate.criteria, plate.bias_source)

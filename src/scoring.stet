@@ -102,6 +102,10 @@ pub fn analyze(measurements: [Measurement], criteria: Criteria, source: BiasSour
   }
 
   claim is_bias_of(result.bias, measurements, source)
+  claim if source is :own {
+    result.bias.is_empty() == (result.scores.is_empty() or not measures_a_line(measurements))
+  }
+
   claim every position, _ in result.scores {
     any each in measurements { each.position == position }
   }
@@ -138,15 +142,50 @@ fn Scale.percent_effect(self, reading: F64) -> F64 {
 
 fn find_bias(source: BiasSource, scale: Scale, measurements: [Measurement]) -> Bias {
   claim identical(result, bias_from(source, scale, measurements))
+  claim if source is :own { result.is_empty() == not measures_a_line(measurements) }
 
   match source {
     :own => {
       // Controls tend to fill whole columns, so the polish would take their effect for bias.
       samples = measurements.filter(each => each.role is :sample).map(each => scale.sample(each))
-      bias.estimate(samples)
+      found = bias.estimate(samples)
+      proof is_empty_unless_measured(found, measurements)
+      found
     }
     :left_in => Bias.empty()
     :reference(reference) => reference.bias
+  }
+}
+
+// A bias that lists just the lines with three samples or more is empty when there are none.
+proof fn is_empty_unless_measured(found: Bias, measurements: [Measurement]) {
+  spec samples = measurements.filter(each => each.role is :sample)
+
+  require every row: Int {
+    found.rows.has(row) == (samples.count(each => each.position.row == row) >= 3)
+  }
+
+  require every column: Int {
+    found.columns.has(column) == (samples.count(each => each.position.column == column) >= 3)
+  }
+
+  claim if measures_a_line(measurements) { not found.is_empty() }
+  claim if not measures_a_line(measurements) { found.is_empty() }
+
+  prove every row, _ in found.rows {
+    any well in samples { well.position.row == row }
+  }
+
+  prove every column, _ in found.columns {
+    any well in samples { well.position.column == column }
+  }
+
+  prove if not measures_a_line(measurements) {
+    every row: Int { not found.rows.has(row) }
+  }
+
+  prove if not measures_a_line(measurements) {
+    every column: Int { not found.columns.has(column) }
   }
 }
 

@@ -73,16 +73,24 @@ test "a missing reference is the last reason to refuse a plate" {
   expect run("BIAS reference\n{agreed}PLATE p") fails :no_reference
 }
 
-const good_controls = "READ A1 0 NA 100\nREAD B1 0 NA 100\nEND\n"
+// The smallest layout and readings that make a reference.
+const one_column: Text = "LAYOUT NSF NSF NSF\n{criteria}"
+const solvent = "READ A1 0 0 100\nREAD B1 0 0 100\nREAD C1 0 0 100\nEND\n"
 
 test "an ordinary plate never becomes the reference" {
-  expect run("{agreed}PLATE p\n{good_controls}BIAS reference\nPLATE q") fails :no_reference
+  expect run("{one_column}PLATE p\n{solvent}BIAS reference\nPLATE q") fails :no_reference
 }
 
 test "a minimum Z′ of -0 is the same test as one of 0" {
-  first = agreed.replace("0.5", "0") + "BIAS reference\nREFERENCE r\n{good_controls}"
+  first = one_column.replace("0.5", "0") + "BIAS reference\nREFERENCE r\n{solvent}"
   reports = run(first + criteria.replace("0.5", "-0") + "PLATE p\nEND")
   expect reports[1].bias_source is :reference(_)
+}
+
+test "a reference needs three usable samples in one line, and not just three on the plate" {
+  scattered = "READ A1 0 0 0 NA 100\nREAD B1 0 0 0 NA 100\nREAD C1 0 NA NA 0 100\nEND\n"
+  lines = "LAYOUT NSSSF NSSSF NSSSF\n{criteria}BIAS reference\nREFERENCE r\n{scattered}PLATE p"
+  expect run(lines) fails :no_reference
 }
 
 // Each step but a reference or a plate switches one of the terms between two values.

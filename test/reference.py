@@ -216,7 +216,8 @@ def check_choices(stream, rng, rows, columns, amendments=0):
     terms = _, window, criteria = make_terms(rng, rows, columns)
     reason, _, bias = check_plate(stream, rng, terms, "REFERENCE", amendments=amendments)
     choices = [("own", None, ""), ("none", ({}, {}), " bias=none")]
-    if reason == "none":
+    is_kept = reason == "none" and any(bias)
+    if is_kept:
         choices.append(("reference", bias, " bias=reference reference=p"))
 
     for choice, given_bias, ending in rng.sample(choices, len(choices)):
@@ -228,7 +229,7 @@ def check_choices(stream, rng, rows, columns, amendments=0):
         layout = make_layout(rng, rows, columns)
         terms = layout, window * rng.uniform(0.1, 10), criteria | {"min_score": rng.choice([0, 50])}
         check_plate(stream, rng, terms, "PLATE", given_bias, ending, amendments)
-    return reason == "none"
+    return is_kept
 
 
 def main():
@@ -248,10 +249,10 @@ def main():
 
             shapes = [(2, 3), (4, 6), (8, 12), (16, 24)] * 40 + [(64, 96)] * 3
             used = sum(check_choices(stream, rng, *shape) for shape in shapes)
-            assert used >= 40, f"only {used} references were accepted"
+            assert used >= 40, f"only {used} references were kept"
 
             used = sum(check_choices(stream, rng, *shape, amendments=2) for shape in shapes)
-            assert used >= 40, f"only {used} amended references were accepted"
+            assert used >= 40, f"only {used} amended references were kept"
         finally:
             server.terminate()
 
