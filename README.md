@@ -81,16 +81,19 @@ A report is a `PLATE` line, a `WELL` line for each well in row order, and an `EN
 
 **Any error closes the connection,** so that no plate is scored from input that was only partly
 understood. The last line is `ERROR code` and an explanation, which gives the number of a refused
-line. Reports that came before it stand. Connect again, and resend from the layout on, with any
-`BIAS` and reference. The server also hangs up after an hour of silence, or a minute of it within a
-line, and when it shuts down.
+line. Reports that arrived whole before it stand. Connect again, and resend from the layout on, with
+any `BIAS` and reference. The server also hangs up after an hour of silence, or a minute of it within
+a line, and when it shuts down.
 
 **A report is whole only once its `END` line has arrived.** If the server is killed, or gives up on
 a client that's behind with its reading, a reply can stop anywhere, with no `ERROR` line.
 example/send.py exits with 0 only if every reply came back whole.
 
-Read the replies while you send, as example/send.py does. A client that leaves a few megabytes
-unread is made to wait, and is dropped after a minute, or within four seconds of a shutdown.
+**Read the replies while you send,** as example/send.py does. No amount of unread replies is sure to
+be kept. Once the network's buffers are full, a client is made to wait, and if it doesn't make room
+it's dropped after a minute, or within four seconds of a shutdown. It can then lose reports that
+were already sent. And a client that sends on after an error, without reading, can lose earlier
+reports and the `ERROR` line.
 
 ## The method
 
