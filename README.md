@@ -141,8 +141,11 @@ ones,** and the report doesn't flag it:
   and kept.
 - A short line whose two samples are both active counts as a biased one.
 
-And on a plate with many gaps, the polish can occasionally leave 20 points of bias or more behind.
-The report doesn't flag that.
+**Gaps can also lead the polish astray, and on a small plate two are enough to lose its actives.**
+On four rows of `NSSSSF`, let column 2 read 60 too high, and C4 and D5 be actives of 60. With A2
+missing, both are found. With B3 left out as well, both score 45.00 and are inactive. An excluded
+well is a gap like any other, so an `AMEND` can cause this. With many gaps, the polish can
+occasionally leave 20 points of bias or more behind. The report flags neither.
 
 ## Choosing the bias
 
@@ -253,6 +256,8 @@ The plate is rejected, and then accepted. Most of the wells are left out here:
 
 - Exclusions add up, with those that were sent before `END`, and none can be taken back. Naming a
   well that's already excluded is harmless, and still gets a report.
+- Leaving out a sample can change the other samples' scores, and on a small plate it can lose an
+  active (see the method's limits). So compare the amended report with the earlier one.
 - The plate keeps the layout, criteria and source of bias that it began with, whatever has been sent
   since. Wells are named as in `EXCLUDE`, on that layout.
 - `AMEND` is refused as `plate_open` within a plate, and as `no_plate` if none has ended.

@@ -831,3 +831,16 @@ test "a partly filled reference passes on just its one row's bias" with scenario
     expect nonzero_samples(report) == [active_b3]
   })
 }
+
+// README.md gives this as a limit of the polish.
+test "a second gap can lose both of a small plate's actives" with scenarios {
+  with_server(() => {
+    report = send_listed("NSSSSF ".repeat(4), "A2=NA B2=60 C2=60 D2=60 C4=60 D5=60")
+    expect first_line(report).ends_with(" promising=2 doubtful=0")
+
+    amended = send("a", "AMEND B3\n").lines()
+    expect amended[0].ends_with(" promising=0 doubtful=0 amended=1")
+    expect amended.has("WELL C4 sample 60 45.00 both inactive")
+    expect amended.has("WELL D5 sample 60 45.00 both inactive")
+  })
+}
