@@ -2,13 +2,7 @@
 
 ## Open questions about the spec
 
-- **Should amending a reference change what later plates lose?** The ticket for `AMEND` doesn't
-  mention references. For now it does, since an excluded well mustn't influence a later plate (rule
-  2), and the amended report takes the earlier one's place. So a rejected reference that's amended
-  into passing is used, and one that's amended into failing leaves none (rule 17).
-- **May a plate be amended once its reference has been discarded?** For now it may, and it still
-  loses that reference's bias, as it would have at `END` (rules 5 and 15). So rule 12 is taken to be
-  about the plates that begin after the discard.
+There are none.
 
 ## Rules that must always hold
 
@@ -30,9 +24,10 @@
 10. A `PLATE` line's counts of promising and doubtful wells match its `WELL` lines.
 11. Under `BIAS none` or `BIAS reference`, what one sample of a `PLATE` reads never changes another
     well's score or status.
-12. A plate is never corrected by a reference that stood rejected, replaced or discarded when the
-    plate began, or that was sent on another connection. A `LAYOUT` of another size discards it, and
-    so does a `CRITERIA` that changes `full_effect`, `min_controls` or `min_z_prime`.
+12. A rejected, replaced or discarded reference corrects no plate, save in the amended report of one
+    that it had already corrected. One that was sent on another connection corrects none at all. A
+    `LAYOUT` of another size discards it, and so does a `CRITERIA` that changes `full_effect`,
+    `min_controls` or `min_z_prime`.
 13. A `REFERENCE` gets the report that `PLATE` would under `BIAS own`, whichever choice is in force.
 14. A client that sends neither `BIAS` nor `REFERENCE` gets `own`, where the `PLATE` line that
     `END` gives ends at its counts.

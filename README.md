@@ -173,8 +173,8 @@ A reference that's kept serves any number of plates on its connection, until one
 - A `LAYOUT` with a different number of rows or columns. Its letters don't matter.
 - A `CRITERIA` that changes `full_effect`, `min_controls` or `min_z_prime`.
 
-A discarded reference never comes back. Under `BIAS reference` with no reference, `PLATE` is refused
-as `no_reference`.
+A discarded reference never comes back, though a plate that it had already corrected still loses its
+bias if it's amended. Under `BIAS reference` with no reference, `PLATE` is refused as `no_reference`.
 
 **Later plates are supposed to have the reference's bias, and nothing checks that.** If theirs is
 different, they lose bias that they don't have and keep what they do, and the report doesn't flag it.

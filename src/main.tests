@@ -688,6 +688,20 @@ test "amending a discarded reference gives its report, but doesn't bring it back
   })
 }
 
+test "a discarded reference corrects just the amended report of a plate that it had corrected"
+    with scenarios {
+  change = each("LAYOUT NF NF\n{four_rows}", criteria.replace("0.5", "0.6"))
+  with_server(() => {
+    _ = send_reference("a")
+    series = send("a", dose_series)
+    _ = send("a", change)
+    amended = send("a", "AMEND A1\n")
+    expect first_line(amended).ends_with(" bias=reference reference=r amended=1")
+    expect sample_scores(amended) == sample_scores(series)
+    expect lacks_reference("a")
+  })
+}
+
 test "amending a plate leaves the reference alone" with scenarios {
   with_server(() => {
     _ = send_reference("a")
