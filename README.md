@@ -286,7 +286,8 @@ biased, and a real active may come out inactive.
 What's sent:
 
 - A line is taken exactly when it fits the limit on size, and is a well-formed command that's allowed
-  at that point. So a `READ` with an empty cell between tabs, before its last value, is refused.
+  at that point. So a `READ` is refused if tabs leave an empty cell between its well's name and its
+  last value.
 - `LAYOUT`, `CRITERIA` and `BIAS` put in force what was sent, and each letter gives the role of the
   well in its place. A well's name means that well and no other. A connection starts with `own` and
   no reference.
