@@ -1,24 +1,13 @@
 // These tests run the real main on a simulated network and clock.
 import tasks
 import server/scenarios { checkpoint, close, send_sigterm, wait, write_bytes }
+import ./scenes/client { send }
 
-fn with_server(scenario: fn()) {
+pub fn with_server(scenario: fn()) {
   scenarios.run(main, settings: ["--listen", "127.0.0.1:8090"], scenario)
 }
 
-// Sends text on the named connection, which stays open, and returns what arrives within a second.
-fn send(connection: Str, text: Str) -> Text {
-  write_bytes(connection, text, 1s).bytes().utf8_lossy()
-}
-
 const criteria = "CRITERIA full_effect=higher min_controls=2 min_z_prime=0.5 min_score=50\n"
-
-test "a layout is acknowledged with its counts" with scenarios {
-  with_server(() => {
-    expect send("a", "\nLAYOUT NSSF  NSXF\r\n")
-      == "OK rows=2 columns=4 sample=3 no_effect=2 full_effect=2 unused=1\n"
-  })
-}
 
 test "every well is reported once, in the layout's order, however its reading came" with scenarios {
   with_server(() => {
@@ -135,14 +124,6 @@ test "one active column of two makes the other doubtful" with scenarios {
   })
 }
 
-test "a refused line is named, and nothing after it is carried out" with scenarios {
-  with_server(() => {
-    reply = write_bytes("a", "\nLAYOUT NSF NQF\nLAYOUT NF NF\n", 1s)
-    expect reply.bytes() == "ERROR bad_role line 2: a layout's wells are S, N, F or X\n"
-    expect reply.is_closed()
-  })
-}
-
 test "a shutdown doesn't wait for an idle client" with scenarios {
   with_server(() => {
     expect send("a", "LAYOUT NF NF\n").starts_with("OK ")
@@ -158,23 +139,6 @@ test "a shutdown tells a client that its open plate gets no report" with scenari
     _ = send("a", "LAYOUT NF NF\n{criteria}PLATE p\nREAD A1 1 9\n")
     send_sigterm()
     expect send("a", "") == "ERROR stopping the server is shutting down\n"
-  })
-}
-
-test "a mistyped exclusion means no report, and earlier plates still get theirs" with scenarios {
-  with_server(() => {
-    _ = send("a", "LAYOUT NF NF\n{criteria}")
-    expect send("a", "PLATE p\nEND\nPLATE q\nEXCLUDE A1 1B\nEND\n").lines()[5..]
-      == ["END p", "ERROR no_such_well line 6: that well isn't in the layout"]
-  })
-}
-
-test "a line may fill the limit, but not pass it" with scenarios {
-  with_server(() => {
-    expect send("a", "{"LAYOUT NF NF".pad_end(16_384)}\n").starts_with("OK ")
-    reply = write_bytes("a", "{"LAYOUT NF NF".pad_end(16_385)}\n", 1s)
-    expect reply.bytes() == "ERROR too_long line 2: a line has at most 16384 bytes\n"
-    expect reply.is_closed()
   })
 }
 
@@ -219,26 +183,6 @@ test "a client that stalls in the middle of a line gets a minute" with scenarios
     expect send("a", "") == ""
     wait(15s)
     expect send("a", "") == "ERROR idle nothing arrived for too long\n"
-  })
-}
-
-test "a line that's refused partway through gives no report of what it did record" with scenarios {
-  with_server(() => {
-    _ = send("a", "LAYOUT NSF NSF\n{criteria}PLATE p\nREAD A1 0 90 100\nREAD B3 100\n")
-    reply = write_bytes("a", "READ B1 0 90 100\nEND\n", 1s)
-    expect reply.bytes() == "ERROR already_read line 6: a well is read once for each plate\n"
-    expect reply.is_closed()
-  })
-}
-
-test "the replies are the same wherever the stream is split" (cut: u8) with scenarios {
-  lines =
-    "LAYOUT NSF NSF\r\n{criteria}PLATE p\nREAD A1 0 75 100\r\nREAD B1 0 80 100\nEXCLUDE B2\nEND\n"
-  at = Int(cut) % lines.size
-  with_server(() => {
-    whole = send("a", lines)
-    expect whole.contains("WELL A2 sample 75 75.00 uncorrected promising\n")
-    expect send("b", lines[..at]) + send("b", lines[at..]) == whole
   })
 }
 
@@ -709,56 +653,6 @@ test "amending a plate leaves the reference alone" with scenarios {
     expect send("a", "AMEND A1 B1 C1\n").starts_with("PLATE p rejected ")
     expect send("a", dose_series) == series
   })
-}
-
-// The commands for a plate with no bias or actives, apart from what this line says of row B.
-fn quiet_plate(read_b: Str) -> Text {
-  four_row_plate("PLATE p", "0 0 0 0 0 100", "0 0 0 0 0 100")
-    .replace("READ B1 0 0 0 0 0 100", read_b)
-}
-
-test "a row with an empty cell is refused, and the client is told to write NA" with scenarios {
-  line = each(
-    "READ B1\t0\t0\t\t0\t0\t100",
-    "READ B1\t0\t0\t \t0\t0\t100",
-    "READ B1\t\t0\t0\t0\t0\t100",
-    "READ B1 \t0\t0\t0\t0\t100",
-  )
-  with_server(() => {
-    _ = send("a", four_rows + criteria)
-    reply = write_bytes("a", quiet_plate(line), 1s)
-    lines = reply.bytes().utf8_lossy().lines()
-    expect lines[0].starts_with("ERROR bad_reading line 5: ")
-    expect lines[0].ends_with("write NA for an empty cell")
-    expect lines.size == 1 and reply.is_closed()
-  })
-}
-
-test "tabs and spaces that leave no cell empty between readings are taken" with scenarios {
-  (line, counts, b3, missing) = each(
-    ("READ B1\t0\t0\tNA\t0\t0\t100", "promising=0", "NA NA NA missing", "B3"),
-    ("READ\t\tB1 0\t  0\t 80   0\t0\t100\t\t", "promising=1", "80 80.00 both promising", ""),
-    ("READ B1\t0\t0\t80\t\t\t", "promising=1", "80 80.00 column_only promising", "B4 B5 B6"),
-  )
-  with_server(() => {
-    lines = report_for(four_rows + criteria + quiet_plate(line))
-    expect lines[0].ends_with(" {counts} doubtful=0")
-    expect lines.has("WELL B3 sample {b3}")
-    expect wells_that_are("missing", lines) == missing
-  })
-}
-
-test "a list of wells may have any number of tabs" with scenarios {
-  commands = quiet_plate("READ B1 0 0 0 0 0 100\nEXCLUDE\t\tD2\t\tD3")
-  with_server(() => {
-    expect wells_that_are("excluded", report_for(four_rows + criteria + commands)) == "D2 D3"
-    amended = send("a", "AMEND\t\tA2 \tA3\n").lines().map(line => Text(line))
-    expect wells_that_are("excluded", amended) == "A2 A3 D2 D3"
-  })
-}
-
-fn wells_that_are(status: Str, report: [Text]) -> Text {
-  report.filter(line => line.ends_with(" {status}")).map(line => Text(line[5..7])).join(" ")
 }
 
 // The commands for a plate whose F wells read 100, and whose others read 0 unless they're listed,
