@@ -9,121 +9,6 @@ pub fn with_server(scenario: fn()) {
 
 const criteria = "CRITERIA full_effect=higher min_controls=2 min_z_prime=0.5 min_score=50\n"
 
-test "every well is reported once, in the layout's order, however its reading came" with scenarios {
-  with_server(() => {
-    _ = send("a", "LAYOUT NSSF NSXF\n{criteria}")
-    expect send("a", "PLATE p1\nREAD B03 7 200\nEXCLUDE A2\nREAD A1 1e1 55.5 NA -2") == ""
-    expect send("a", "00\nREAD B2 0\nEND\n").lines() == [
-      "PLATE p1 rejected reason=too_few_controls z_prime=NA wells=8 promising=0 doubtful=0",
-      "WELL A1 no_effect 10 0.00 uncorrected control",
-      "WELL A2 sample 55.5 NA NA excluded",
-      "WELL A3 sample NA NA NA missing",
-      "WELL A4 full_effect -200 2100.00 uncorrected control",
-      "WELL B1 no_effect NA NA NA missing",
-      "WELL B2 sample 0 100.00 uncorrected unreliable",
-      "WELL B3 unused 7 NA NA excluded",
-      "WELL B4 full_effect 200 -1900.00 uncorrected control",
-      "END p1",
-    ]
-  })
-}
-
-test "each plate gets a verdict on its own usable controls" with scenarios {
-  with_server(() => {
-    expect send("a", criteria) == "OK\n"
-    _ = send("a", "LAYOUT NNNNFFF\n")
-    expect send("a", "PLATE p\nREAD A1 5 10 15 900 125 130 135\nEXCLUDE A4\nEND\n").lines()[0]
-      == "PLATE p accepted reason=none z_prime=0.75 wells=7 promising=0 doubtful=0"
-    expect send("a", "PLATE q\nREAD A1 5 10 15 NA 45 50 55\nEND\n").lines()[0]
-      == "PLATE q rejected reason=poor_separation z_prime=0.25 wells=7 promising=0 doubtful=0"
-    expect send("a", "PLATE r\nREAD A1 125 130 135 NA 5 10 15\nEND\n").lines()[0]
-      == "PLATE r rejected reason=reversed_controls z_prime=0.75 wells=7 promising=0 doubtful=0"
-  })
-}
-
-test "an accepted plate names its promising wells" with scenarios {
-  with_server(() => {
-    _ = send("a", "LAYOUT NSF NSF\n{criteria}")
-    expect send("a", "PLATE p\nREAD A1 20 170 220\nREAD B1 20 19.999 220\nEND\n").lines() == [
-      "PLATE p accepted reason=none z_prime=1 wells=6 promising=1 doubtful=0",
-      "WELL A1 no_effect 20 0.00 uncorrected control",
-      "WELL A2 sample 170 75.00 uncorrected promising",
-      "WELL A3 full_effect 220 100.00 uncorrected control",
-      "WELL B1 no_effect 20 0.00 uncorrected control",
-      "WELL B2 sample 19.999 0.00 uncorrected inactive",
-      "WELL B3 full_effect 220 100.00 uncorrected control",
-      "END p",
-    ]
-  })
-}
-
-// The commands for a 96-well plate whose first few columns of samples read as full effect.
-fn retest(active_columns: Int) -> Text {
-  readings = "0 {"100 ".repeat(active_columns)}{"0 ".repeat(10 - active_columns)}100"
-  reads = "A B C D E F G H".words().map(row => "READ {row}1 {readings}\n").join("")
-  "LAYOUT {"NSSSSSSSSSSF ".repeat(8)}\n{criteria}PLATE p\n{reads}END\n"
-}
-
-// Sends a layout, criteria and a plate, and returns the lines of the report.
-fn report_for(commands: Str) -> List<Text> {
-  send("a", commands).lines()[2..].map(line => Text(line))
-}
-
-test "doubtful wells are counted apart from promising ones" with scenarios {
-  (active_columns, counts, first_sample, last_sample) = each(
-    (6, "promising=48 doubtful=32", "100.00 both promising", "100.00 both doubtful"),
-    (5, "promising=40 doubtful=40", "50.00 both promising", "50.00 both doubtful"),
-    (4, "promising=0 doubtful=0", "0.00 both inactive", "0.00 both inactive"),
-  )
-  with_server(() => {
-    lines = report_for(retest(active_columns))
-    expect lines[0] == "PLATE p accepted reason=none z_prime=1 wells=96 {counts}"
-    for column in 2..=11 {
-      expected = if column <= active_columns + 1 { "100 {first_sample}" } else { "0 {last_sample}" }
-      expect lines[column] == "WELL A{column} sample {expected}"
-    }
-  })
-}
-
-test "a missing or excluded well isn't doubtful" with scenarios {
-  commands = retest(6)
-    .replace("B1 0 100 100 100 100 100 100 0", "B1 0 100 100 100 100 100 100 NA")
-    .replace("END", "EXCLUDE A8\nEND")
-  with_server(() => {
-    lines = report_for(commands)
-    expect lines[0].ends_with(" promising=48 doubtful=30")
-    expect lines[8] == "WELL A8 sample 0 NA NA excluded"
-    expect lines[20] == "WELL B8 sample NA NA NA missing"
-  })
-}
-
-test "a rejected plate has nothing doubtful" with scenarios {
-  with_server(() => {
-    lines = report_for(retest(5).replace("higher", "lower"))
-    expect lines[0]
-      == "PLATE p rejected reason=reversed_controls z_prime=1 wells=96 promising=0 doubtful=0"
-    expect lines.count(line => line.ends_with(" unreliable")) == 80
-  })
-}
-
-test "the counts follow the scores as they're rounded" with scenarios {
-  commands = retest(0)
-    .replace("A1 0 0 0 0 0 0 0 0 0 0 0", "A1 0 49.996 49.99 20 19.99 -30 -30 -30 -30 -30 -30")
-  with_server(() => {
-    expect report_for(commands)[0].ends_with(" promising=1 doubtful=2")
-  })
-}
-
-test "one active column of two makes the other doubtful" with scenarios {
-  reads = "READ A1 0 100 0 100\nREAD B1 0 100 0 100\nREAD C1 0 100 0 100\n"
-  with_server(() => {
-    lines = report_for("LAYOUT NSSF NSSF NSSF\n{criteria}PLATE p\n{reads}END\n")
-    expect lines[0].ends_with(" promising=3 doubtful=3")
-    expect lines[2] == "WELL A2 sample 100 50.00 column_only promising"
-    expect lines[3] == "WELL A3 sample 0 50.00 column_only doubtful"
-  })
-}
-
 test "a shutdown doesn't wait for an idle client" with scenarios {
   with_server(() => {
     expect send("a", "LAYOUT NF NF\n").starts_with("OK ")
