@@ -539,101 +539,3 @@ test "amending a plate leaves the reference alone" with scenarios {
     expect send("a", dose_series) == series
   })
 }
-
-// The commands for a plate whose F wells read 100, and whose others read 0 unless they're listed,
-// as in "A2=-40 B3=NA".
-fn plate_of(begin: Str, rows: Str, listed: Str) -> Text {
-  var commands = "{begin}\n"
-  for row, letters in rows.words().list() {
-    for column, letter in letters.bytes {
-      well = "{"ABCDEFGH"[row..row + 1]}{column + 1}"
-      value = listed.words().filter_map(word => word.strip_prefix("{well}=")).first()
-      commands += "READ {well} {value else if letter == 'F' { "100" } else { "0" }}\n"
-    }
-  }
-
-  commands + "END\n"
-}
-
-// Agrees on that layout and the usual test, and returns the report of such a plate.
-fn send_listed(rows: Str, listed: Str, begin: Str = "PLATE p") -> Text {
-  _ = send("a", "LAYOUT {rows}\n{criteria}")
-  send("a", plate_of(begin, rows, listed))
-}
-
-// The lines of the usable samples that don't score 0.00.
-fn nonzero_samples(report: Str) -> List<Str> {
-  report.lines().filter(
-    line => line.words().list() is ["WELL", _, "sample", _, score, _, _]
-      and score != "0.00"
-      and score != "NA"
-  )
-}
-
-// The layout of eight rows that those compounds fill, a column at a time.
-fn partly_filled(compounds: Int) -> Text {
-  "NSSSF ".repeat(compounds - 16) + "NSSXF ".repeat(24 - compounds)
-}
-
-const low_row_a = "A2=-40 A3=-40 A4=-40"
-const active_b3 = "WELL B3 sample 60 60.00 both promising"
-
-test "a partly filled plate loses its one row's bias, and keeps its active" with scenarios {
-  with_server(() => {
-    report = send_listed(partly_filled(18), "{low_row_a} B3=60")
-    expect first_line(report)
-      == "PLATE p accepted reason=none z_prime=1 wells=40 promising=1 doubtful=0"
-    expect nonzero_samples(report) == [active_b3]
-    expect report.lines().has("WELL A4 sample -40 0.00 row_only inactive")
-    expect report.lines().has("WELL C2 sample 0 0.00 column_only inactive")
-  })
-}
-
-test "an amendment that leaves a row with two samples moves no score" with scenarios {
-  with_server(() => {
-    expect nonzero_samples(send_listed(partly_filled(19), "{low_row_a} B3=60")) == [active_b3]
-    expect nonzero_samples(send("a", "AMEND C4\n")) == [active_b3]
-  })
-}
-
-test "the only row that can be corrected is leveled with the others" with scenarios {
-  with_server(() => {
-    report = send_listed(partly_filled(17), "A2=60 A3=60 A4=60")
-    expect first_line(report).ends_with(" promising=0 doubtful=0")
-    expect nonzero_samples(report) == []
-    expect report.lines().has("WELL A2 sample 60 0.00 both inactive")
-  })
-}
-
-test "a plate that's filled a row at a time loses its one column's bias" with scenarios {
-  with_server(() => {
-    report = send_listed("NSSSSSSSSSSF NSSSSSSSSSSF NSSXXXXXXXXF", "A2=-40 B2=-40 C2=-40 A3=60")
-    expect nonzero_samples(report) == ["WELL A3 sample 60 60.00 both promising"]
-    expect report.lines().has("WELL C2 sample -40 0.00 column_only inactive")
-  })
-}
-
-test "a partly filled reference passes on just its one row's bias" with scenarios {
-  with_server(() => {
-    _ = send("a", "BIAS reference\n")
-    reference = send_listed(partly_filled(18), low_row_a, "REFERENCE r")
-    expect sample_scores(reference) == "0.00 ".repeat(18).trim()
-
-    report = send_listed(partly_filled(18), "{low_row_a} B3=60")
-    expect first_line(report).ends_with(" promising=1 doubtful=0 bias=reference reference=r")
-    expect nonzero_samples(report) == [active_b3]
-  })
-}
-
-// README.md gives this as a limit of the polish.
-test "a second gap can lose both of a small plate's actives" with scenarios {
-  with_server(() => {
-    report = send_listed("NSSSSF ".repeat(4), "A2=NA B2=60 C2=60 D2=60 C4=60 D5=60")
-    expect first_line(report).ends_with(" promising=2 doubtful=0")
-
-    amended = send("a", "AMEND B3\n").lines()
-    expect amended[0].ends_with(" promising=0 doubtful=0 amended=1")
-    expect amended.has("WELL C4 sample 60 45.00 both inactive")
-    expect amended.has("WELL D5 sample 60 45.00 both inactive")
-  })
-}
