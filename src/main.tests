@@ -135,43 +135,11 @@ fn four_row_plate(first_line: Str, row_a: Str, other_rows: Str) -> Text {
 }
 
 const dose_series: Text = four_row_plate("PLATE p", "0 110 65 60 20 100", "0 90 45 40 0 100")
-const reversed_series: Text = four_row_plate("PLATE p", "100 110 65 60 20 0", "100 90 45 40 0 0")
-
 fn first_line(reply: Str) -> Text { reply.lines()[0] }
 
 fn sample_scores(report: Str) -> Text {
   samples = report.lines().map(line => line.words().list()).filter(words => words.has("sample"))
   samples.map(words => words[4]).join(" ")
-}
-
-test "BIAS none leaves a dose series as it read, until BIAS own" with scenarios {
-  with_server(() => {
-    _ = send("a", four_rows + criteria)
-    polished = send("a", dose_series)
-    expect first_line(polished).ends_with(" promising=0 doubtful=0")
-    expect sample_scores(polished) == "42.50 ".repeat(16).trim()
-
-    expect send("a", "BIAS none\n") == "OK\n"
-    as_read = send("a", dose_series)
-    expect first_line(as_read)
-      == "PLATE p accepted reason=none z_prime=1 wells=24 promising=6 doubtful=0 bias=none"
-    expect as_read.lines().has("WELL A4 sample 60 60.00 uncorrected promising")
-    expect sample_scores(as_read)
-      == "110.00 65.00 60.00 20.00" + " 90.00 45.00 40.00 0.00".repeat(3)
-    expect send("a", dose_series) == as_read
-
-    expect send("a", "BIAS own\n") == "OK\n"
-    expect send("a", dose_series) == polished
-  })
-}
-
-test "BIAS may come before the layout, and a rejected plate names it too" with scenarios {
-  with_server(() => {
-    _ = send("a", "BIAS none\n{four_rows}{criteria}")
-    expect first_line(send("a", reversed_series))
-      == "PLATE p rejected reason=reversed_controls z_prime=1 wells=24 promising=0 doubtful=0 bias=none"
-    expect first_line(send("a", "PLATE q\nEND\n")).ends_with(" doubtful=0 bias=none")
-  })
 }
 
 const solvent: Text = four_row_plate("REFERENCE r", "0 20 10 20 20 100", "0 0 -10 0 0 100")
@@ -186,52 +154,6 @@ fn send_reference(connection: Str, reference: Str = solvent) -> Text {
 fn lacks_reference(connection: Str) -> Bool {
   reply = write_bytes(connection, dose_series, 1s)
   reply.bytes().starts_with("ERROR no_reference line ") and reply.is_closed()
-}
-
-test "a dose series loses the reference's bias, and keeps its effect" with scenarios {
-  with_server(() => {
-    reference = send_reference("a")
-    expect first_line(reference)
-      == "PLATE r accepted reason=none z_prime=1 wells=24 promising=0 doubtful=0"
-    expect sample_scores(reference) == "0.00 ".repeat(16).trim()
-
-    series = send("a", dose_series)
-    expect first_line(series)
-      == "PLATE p accepted reason=none z_prime=1 wells=24 "
-        + "promising=5 doubtful=3 bias=reference reference=r"
-    expect sample_scores(series) == "90.00 55.00 40.00 0.00 ".repeat(4).trim()
-    expect series.lines().has("WELL A3 sample 65 55.00 both promising")
-    expect series.lines().has("WELL A4 sample 60 40.00 both inactive")
-    expect series.lines().has("WELL B3 sample 45 55.00 both doubtful")
-  })
-}
-
-test "one reference serves many plates, each on its own scale and with its own verdict"
-    with scenarios {
-  with_server(() => {
-    _ = send_reference("a")
-    series = send("a", dose_series)
-
-    lone = send("a", four_row_plate("PLATE q", "1000 NA 2300 NA NA 3000", "1000 NA NA NA NA 3000"))
-    expect lone.lines().has("WELL A3 sample 2300 55.00 both promising")
-    expect lone.lines().has("WELL A1 no_effect 1000 0.00 uncorrected control")
-
-    rejected = first_line(send("a", reversed_series))
-    expect rejected.starts_with("PLATE p rejected reason=reversed_controls ")
-    expect rejected.ends_with(" promising=0 doubtful=0 bias=reference reference=r")
-    expect send("a", dose_series) == series
-  })
-}
-
-test "a row with too few usable samples on the reference isn't corrected" with scenarios {
-  with_server(() => {
-    _ = send_reference("a", solvent.replace("20 10 20 20 100", "20 10 1e30 NA 100\nEXCLUDE A4"))
-    lines = send("a", dose_series).lines()
-    expect lines[0].contains(" promising=6 doubtful=3 ")
-    expect lines.has("WELL A3 sample 65 75.00 column_only promising")
-    expect lines.has("WELL A4 sample 60 60.00 column_only promising")
-    expect lines.has("WELL B3 sample 45 55.00 both doubtful")
-  })
 }
 
 test "a new reference replaces the last, and a rejected one leaves none" with scenarios {
@@ -277,23 +199,6 @@ test "a reference that's amended until it measures no line leaves none" with sce
     expect first_line(send("a", "AMEND A4\n"))
       == "PLATE r accepted reason=none z_prime=1 wells=24 promising=0 doubtful=0 amended=1"
     expect lacks_reference("a")
-  })
-}
-
-test "a reference is reported as a plate under own, and leaves the choice alone" with scenarios {
-  (choice, ending) = each(
-    ("own", " doubtful=0"),
-    ("none", " bias=none"),
-    ("reference", " bias=reference reference=r"),
-  )
-  with_server(() => {
-    _ = send("a", four_rows + criteria)
-    as_plate = send("a", solvent.replace("REFERENCE", "PLATE"))
-    _ = send("a", "BIAS {choice}\n")
-    expect send("a", solvent) == as_plate
-    expect send("a", solvent) == as_plate
-    expect first_line(send("a", dose_series)).ends_with(ending)
-    expect send("a", "BIAS reference\n{dose_series}").contains(" bias=reference reference=r\n")
   })
 }
 

@@ -7,10 +7,17 @@ pub fn send(connection: Str, commands: Str) -> Text {
   write_bytes(connection, commands, 1s).bytes().utf8_lossy()
 }
 
-// Expects an OK for each line.
+// Expects an OK for each line. Only a layout's has more after it.
 pub fn agree(connection: Str, terms: Str) {
   replies = send(connection, terms).lines()
-  expect replies.size == terms.lines().size and replies.all(line => line.starts_with("OK"))
+  expect replies.size == terms.lines().size
+  for at, line in terms.lines() {
+    if line.starts_with("LAYOUT ") {
+      expect replies[at].starts_with("OK rows=")
+    } else {
+      expect replies[at] == "OK"
+    }
+  }
 }
 
 // Expects one error and a hang-up, and returns the error's line.
