@@ -137,11 +137,6 @@ fn four_row_plate(first_line: Str, row_a: Str, other_rows: Str) -> Text {
 const dose_series: Text = four_row_plate("PLATE p", "0 110 65 60 20 100", "0 90 45 40 0 100")
 fn first_line(reply: Str) -> Text { reply.lines()[0] }
 
-fn sample_scores(report: Str) -> Text {
-  samples = report.lines().map(line => line.words().list()).filter(words => words.has("sample"))
-  samples.map(words => words[4]).join(" ")
-}
-
 const solvent: Text = four_row_plate("REFERENCE r", "0 20 10 20 20 100", "0 0 -10 0 0 100")
 
 // Agrees on the terms, chooses BIAS reference and sends one. Returns its report.
@@ -149,109 +144,6 @@ fn send_reference(connection: Str, reference: Str = solvent) -> Text {
   _ = send(connection, four_rows + criteria)
   expect send(connection, "BIAS reference\n") == "OK\n"
   send(connection, reference)
-}
-
-fn lacks_reference(connection: Str) -> Bool {
-  reply = write_bytes(connection, dose_series, 1s)
-  reply.bytes().starts_with("ERROR no_reference line ") and reply.is_closed()
-}
-
-test "a new reference replaces the last, and a rejected one leaves none" with scenarios {
-  with_server(() => {
-    _ = send_reference("a")
-    _ = send("a", dose_series)
-    _ = send("a", four_row_plate("REFERENCE r2", "0 7 7 7 7 100", "0 7 7 7 7 100"))
-    lines = send("a", dose_series).lines()
-    expect lines[0].ends_with(" promising=6 doubtful=0 bias=reference reference=r2")
-    expect lines.has("WELL A4 sample 60 60.00 both promising")
-
-    r3 = solvent.replace("REFERENCE r", "REFERENCE r3").replace("A1 0", "A1 100")
-    expect send("a", r3).starts_with("PLATE r3 rejected reason=poor_separation ")
-    expect lacks_reference("a")
-  })
-}
-
-const no_samples = "0 NA NA NA NA 100"
-
-test "a reference with no usable samples gets its report, and leaves none" with scenarios {
-  with_server(() => {
-    _ = send("a", "{four_rows}{criteria}BIAS reference\n{each("", solvent)}")
-    expect first_line(send("a", four_row_plate("REFERENCE r", no_samples, no_samples)))
-      == "PLATE r accepted reason=none z_prime=1 wells=24 promising=0 doubtful=0"
-    expect lacks_reference("a")
-  })
-}
-
-const three_samples: Text = four_row_plate("REFERENCE r", "0 0 0 0 NA 100", no_samples)
-
-test "a reference that measured one row is kept, and corrects just that row" with scenarios {
-  with_server(() => {
-    _ = send_reference("a", three_samples)
-    lines = send("a", four_row_plate("PLATE p", "0 0 0 0 0 100", "0 0 0 0 0 100")).lines()
-    expect lines.has("WELL A2 sample 0 0.00 row_only inactive")
-    expect lines.has("WELL B2 sample 0 0.00 uncorrected inactive")
-  })
-}
-
-test "a reference that's amended until it measures no line leaves none" with scenarios {
-  with_server(() => {
-    _ = send_reference("a", three_samples)
-    expect first_line(send("a", "AMEND A4\n"))
-      == "PLATE r accepted reason=none z_prime=1 wells=24 promising=0 doubtful=0 amended=1"
-    expect lacks_reference("a")
-  })
-}
-
-test "another connection's reference is no use" with scenarios {
-  with_server(() => {
-    _ = send_reference("a")
-    _ = send("b", "{four_rows}{criteria}BIAS reference\n")
-    expect lacks_reference("b")
-    expect first_line(send("a", dose_series)).ends_with(" reference=r")
-  })
-}
-
-test "clients that send a reference of the same name at once each use their own" with scenarios {
-  with_server(() => {
-    reports = simulate(only: [], () => tasks.map_index(3, i => {
-      client = "client-{i}"
-      row_a = "0 {"{10 * i} ".repeat(4)}100"
-      _ = send_reference(client, four_row_plate("REFERENCE r", row_a, "0 0 0 0 0 100"))
-      send(client, dose_series)
-    }))
-
-    expect reports.map(text => Text(text.lines()[4])) == [
-      "WELL A4 sample 60 60.00 both promising",
-      "WELL A4 sample 60 50.00 both promising",
-      "WELL A4 sample 60 40.00 both inactive",
-    ]
-  })
-}
-
-test "new letters or a new minimum score keep the reference, but a new test doesn't"
-    with scenarios {
-  same_test = "CRITERIA min_score=60 min_z_prime=0.50 min_controls=2 full_effect=higher\n"
-  with_server(() => {
-    _ = send_reference("a")
-    _ = send("a", dose_series)
-    _ = send("a", "LAYOUT NSSSSF NSSSSF NSSSSF NXXXXF\n{same_test}")
-    expect first_line(send("a", dose_series))
-      .ends_with(" promising=3 doubtful=0 bias=reference reference=r")
-
-    (agreed, changed) = each(("0.5", "0.6"), ("controls=2", "controls=3"), ("higher", "lower"))
-    expect send("a", criteria.replace(agreed, changed) + criteria) == "OK\nOK\n"
-    expect lacks_reference("a")
-  })
-}
-
-test "a layout of another size discards the reference for good" with scenarios {
-  other_size = each("NSSSSF ".repeat(3), "NSSSSSF ".repeat(4), "NSSF ".repeat(6))
-  with_server(() => {
-    _ = send_reference("a")
-    _ = send("a", dose_series)
-    _ = send("a", "LAYOUT {other_size}\n{four_rows}")
-    expect lacks_reference("a")
-  })
 }
 
 const three_controls: Text = four_rows + criteria.replace("controls=2", "controls=3")
@@ -381,66 +273,5 @@ test "clients that amend a plate of the same name at once each amend their own" 
       excluded = text.lines().filter(line => line.ends_with(" excluded"))
       expect excluded.map(line => line[5..7]).join(" ") == ["D2", "A1 D3", "A1 D4"][i]
     }
-  })
-}
-
-test "a well that's amended out of a reference has no part in later plates" with scenarios {
-  with_server(() => {
-    _ = send_reference("a", solvent.replace("20 10 20 20 100", "20 10 1e30 NA 100"))
-    expect first_line(send("a", "AMEND A4\n")).ends_with(" doubtful=0 amended=1")
-
-    lines = send("a", dose_series).lines()
-    expect lines[0].ends_with(" bias=reference reference=r")
-    expect lines.has("WELL A3 sample 65 75.00 column_only promising")
-  })
-}
-
-test "a reference that's amended into passing is used" with scenarios {
-  with_server(() => {
-    expect send_reference("a", solvent.replace("A1 0", "A1 100")).starts_with("PLATE r rejected ")
-    expect send("a", "AMEND A1\n").starts_with("PLATE r accepted ")
-    expect sample_scores(send("a", dose_series)) == "90.00 55.00 40.00 0.00 ".repeat(4).trim()
-  })
-}
-
-test "a reference that's amended into failing leaves none" with scenarios {
-  with_server(() => {
-    _ = send_reference("a")
-    expect send("a", "AMEND A1 B1 C1\n").starts_with("PLATE r rejected reason=too_few_controls ")
-    expect lacks_reference("a")
-  })
-}
-
-test "amending a discarded reference gives its report, but doesn't bring it back" with scenarios {
-  change = each("LAYOUT NF NF\n", criteria.replace("0.5", "0.6"))
-  with_server(() => {
-    _ = send_reference("a", solvent.replace("A1 0", each("A1 0", "A1 100")))
-    _ = send("a", change + each("", four_rows + criteria))
-    expect send("a", "AMEND A1\n").starts_with("PLATE r accepted ")
-    _ = send("a", four_rows + criteria)
-    expect lacks_reference("a")
-  })
-}
-
-test "a discarded reference corrects just the amended report of a plate that it had corrected"
-    with scenarios {
-  change = each("LAYOUT NF NF\n{four_rows}", criteria.replace("0.5", "0.6"))
-  with_server(() => {
-    _ = send_reference("a")
-    series = send("a", dose_series)
-    _ = send("a", change)
-    amended = send("a", "AMEND A1\n")
-    expect first_line(amended).ends_with(" bias=reference reference=r amended=1")
-    expect sample_scores(amended) == sample_scores(series)
-    expect lacks_reference("a")
-  })
-}
-
-test "amending a plate leaves the reference alone" with scenarios {
-  with_server(() => {
-    _ = send_reference("a")
-    series = send("a", dose_series)
-    expect send("a", "AMEND A1 B1 C1\n").starts_with("PLATE p rejected ")
-    expect send("a", dose_series) == series
   })
 }

@@ -8,6 +8,14 @@ pub const solvent = """
   0  0 -10  0  0 100
   """
 
+// A1 is a no-effect control that reads as full effect, so this is rejected.
+pub const misdispensed_solvent = """
+  100 20  10 20 20 100
+    0  0 -10  0  0 100
+    0  0 -10  0  0 100
+    0  0 -10  0  0 100
+  """
+
 // Without A4, row A has too few samples to be measured.
 pub const spoiled_solvent = """
   0 20  10 1e30 NA 100
