@@ -1,3 +1,4 @@
+import ./commands { criteria, plate, reference }
 import ./protocol
 
 // Carries out some lines, and returns the reports.
@@ -10,15 +11,14 @@ fn run(lines: Str) -> List<Report> {
   reports
 }
 
-const criteria = "CRITERIA full_effect=higher min_controls=2 min_z_prime=0.5 min_score=50\n"
-const agreed: Text = "LAYOUT NSF NSF\n{criteria}"
+const agreed: Text = "LAYOUT NSF NSF\n{criteria()}"
 
 test "commands come in order" {
-  expect run("{criteria}PLATE p") fails :no_layout
+  expect run("{criteria()}PLATE p") fails :no_layout
   expect run("LAYOUT NF NF\nPLATE p") fails :no_criteria
   expect run(agreed + each("READ A1 1", "EXCLUDE A1", "END", "PLATE p\nEND\nEND")) fails :no_plate
   expect run(
-    agreed + "PLATE p\n" + each("PLATE q", "LAYOUT NF NF", criteria, "BIAS none", "REFERENCE r")
+    agreed + "PLATE p\n" + each("PLATE q", "LAYOUT NF NF", criteria(), "BIAS none", "REFERENCE r")
   ) fails :plate_open
 }
 
@@ -31,7 +31,7 @@ test "a well is read once" {
 test "readings stay on the plate, and don't run on into the next row" {
   line = each("READ C1 1", "READ A4 1", "READ A2 1 2 3", "EXCLUDE A1 A4", "READ a1 1")
   expect run("{agreed}PLATE p\n{line}") fails :no_such_well
-  expect run("{criteria}LAYOUT {"NF".repeat(48)}\nPLATE p\nREAD A96 1 2") fails :no_such_well
+  expect run("{criteria()}LAYOUT {"NF".repeat(48)}\nPLATE p\nREAD A96 1 2") fails :no_such_well
 }
 
 test "a plate keeps nothing of the one before" {
@@ -45,8 +45,8 @@ test "a new layout applies to the plates after it" {
 }
 
 test "new criteria apply to the plates after them" {
-  readings = "PLATE p\nREAD A1 0 0 99\nREAD B1 1 0 100\nEND\n"
-  reports = run("{agreed}{readings}{criteria.replace("0.5", "0.99")}{readings}")
+  sent = plate("0 0 99\n1 0 100")
+  reports = run(agreed + sent + criteria(min_z_prime: "0.99") + sent)
   expect reports.map(finished => finished.verdict) == [:accepted, :poor_separation]
 }
 
@@ -60,10 +60,10 @@ test "a line reaches every well that it names, and no other" {
 }
 
 test "a reference needs what a plate does, and holds the session as one does" {
-  expect run("{criteria}REFERENCE r") fails :no_layout
+  expect run("{criteria()}REFERENCE r") fails :no_layout
   expect run("LAYOUT NF NF\nREFERENCE r") fails :no_criteria
 
-  line = each("PLATE p", "REFERENCE s", "BIAS own", "LAYOUT NF NF", criteria)
+  line = each("PLATE p", "REFERENCE s", "BIAS own", "LAYOUT NF NF", criteria())
   expect run("BIAS reference\n{agreed}REFERENCE r\n{line}") fails :plate_open
 }
 
@@ -74,22 +74,27 @@ test "a missing reference is the last reason to refuse a plate" {
 }
 
 // The smallest layout and readings that make a reference.
-const one_column: Text = "LAYOUT NSF NSF NSF\n{criteria}"
-const solvent = "READ A1 0 0 100\nREAD B1 0 0 100\nREAD C1 0 0 100\nEND\n"
+const one_column = "LAYOUT NSF NSF NSF\n"
+const level_column: Text = "0 0 100\n".repeat(3)
 
 test "an ordinary plate never becomes the reference" {
-  expect run("{one_column}PLATE p\n{solvent}BIAS reference\nPLATE q") fails :no_reference
+  lines = "{one_column}{criteria()}{plate(level_column)}BIAS reference\nPLATE q"
+  expect run(lines) fails :no_reference
 }
 
 test "a minimum Z′ of -0 is the same test as one of 0" {
-  first = one_column.replace("0.5", "0") + "BIAS reference\nREFERENCE r\n{solvent}"
-  reports = run(first + criteria.replace("0.5", "-0") + "PLATE p\nEND")
+  first = "{one_column}{criteria(min_z_prime: "0")}BIAS reference\n{reference(level_column)}"
+  reports = run(first + criteria(min_z_prime: "-0") + "PLATE p\nEND")
   expect reports[1].bias_source is :reference(_)
 }
 
 test "a reference needs three usable samples in one line, and not just three on the plate" {
-  scattered = "READ A1 0 0 0 NA 100\nREAD B1 0 0 0 NA 100\nREAD C1 0 NA NA 0 100\nEND\n"
-  lines = "LAYOUT NSSSF NSSSF NSSSF\n{criteria}BIAS reference\nREFERENCE r\n{scattered}PLATE p"
+  scattered = """
+    0  0  0 NA 100
+    0  0  0 NA 100
+    0 NA NA  0 100
+    """
+  lines = "LAYOUT NSSSF NSSSF NSSSF\n{criteria()}BIAS reference\n{reference(scattered)}PLATE p"
   expect run(lines) fails :no_reference
 }
 
@@ -109,20 +114,21 @@ type Step =
 fn terms_after(steps: [Step]) -> Text {
   row = if is_switched(steps, :letters) { "FSSSN" } else { "NSSSF" }
   rows = "{row}{if is_switched(steps, :columns) { "S" } else { "" }} "
-  "LAYOUT {rows.repeat(if is_switched(steps, :rows) { 4 } else { 3 })}\nCRITERIA "
-    + "full_effect={if is_switched(steps, :direction) { "lower" } else { "higher" }} "
-    + "min_controls={if is_switched(steps, :min_controls) { 3 } else { 2 }} "
-    + "min_z_prime={if is_switched(steps, :min_z_prime) { 0.6 } else { 0.5 }} "
-    + "min_score={if is_switched(steps, :min_score) { 60 } else { 50 }}\n"
+  "LAYOUT {rows.repeat(if is_switched(steps, :rows) { 4 } else { 3 })}\n" + criteria(
+    full_effect: if is_switched(steps, :direction) { "lower" } else { "higher" },
+    min_controls: if is_switched(steps, :min_controls) { 3 } else { 2 },
+    min_z_prime: if is_switched(steps, :min_z_prime) { "0.6" } else { "0.5" },
+    min_score: if is_switched(steps, :min_score) { 60 } else { 50 },
+  )
 }
 
 fn is_switched(steps: [Step], term: Step) -> Bool { steps.count(step => step == term) % 2 == 1 }
 
-// A plate that passes after those steps, and whose second column reads `bias` points too high.
-fn readings_after(steps: [Step], bias: Int) -> Text {
+// Readings that pass after those steps, and whose second column reads `bias` points too high.
+fn grid_after(steps: [Step], bias: Int) -> Text {
   sign = if is_switched(steps, :direction) { -1 } else { 1 }
   (left, right) = if is_switched(steps, :letters) { (100 * sign, 0) } else { (0, 100 * sign) }
-  "A B C".words().map(row => "READ {row}1 {left} {bias * sign} 0 0 {right}\n").join("") + "END\n"
+  "{left} {bias * sign} 0 0 {right}\n".repeat(3)
 }
 
 test "whatever came before, only the last reference is used, and only if it still stands" (
@@ -131,14 +137,14 @@ test "whatever came before, only the last reference is used, and only if it stil
   var lines = terms_after([])
   for at, step in steps {
     lines += match step {
-      :good_reference => "REFERENCE r{at}\n{readings_after(steps[..at], at + 1)}"
+      :good_reference => reference(grid_after(steps[..at], at + 1), name: "r{at}")
       :bad_reference => "REFERENCE r{at}\nEND\n"
-      :plate => "PLATE p{at}\n{readings_after(steps[..at], 77)}"
+      :plate => plate(grid_after(steps[..at], 77), name: "p{at}")
       else => terms_after(steps[..at + 1])
     }
   }
 
-  lines += "BIAS reference\nPLATE last\n{readings_after(steps, 0)}"
+  lines += "BIAS reference\n" + plate(grid_after(steps, 0), name: "last")
   last_change = steps.find_last_where(step => step is not :plate | :letters | :min_score)
   if last_change is some(at) and steps[at] is :good_reference {
     last = run(lines).last() else panic("there's no report")
@@ -171,9 +177,14 @@ test "amending is as good as excluding before END, for that plate and for the ne
   steps: [Step; 2],
   is_named: [Bool; 3],
 ) {
-  begin = each("PLATE p", "BIAS none\nPLATE p", "BIAS reference\nPLATE p", "REFERENCE p")
-  readings = readings_after([], 30).replace("A1 0", each("A1 0", "A1 100")).trim_suffix("END\n")
-  open = "{terms_after([])}REFERENCE r\n{readings_after([], 7)}{begin}\n{readings}"
+  grid = "{each(0, 100)} 30 0 0 100\n" + "0 30 0 0 100\n".repeat(2)
+  sent = each(
+    plate(grid),
+    "BIAS none\n{plate(grid)}",
+    "BIAS reference\n{plate(grid)}",
+    reference(grid, name: "p"),
+  )
+  open = terms_after([]) + reference(grid_after([], 7)) + sent.trim_suffix("END\n")
 
   // The terms may change, and change back, between one amendment and the next.
   var excluded = copy open, amended = "{open}END\n", changes = ""
@@ -190,6 +201,6 @@ test "amending is as good as excluding before END, for that plate and for the ne
   excluded += "END\n{changes}"
   expect last_report(amended) == last_report(excluded)
 
-  next = "PLATE next\n{readings_after(steps[..2], 0)}"
+  next = plate(grid_after(steps[..2], 0), name: "next")
   expect last_report(amended + next) == last_report(excluded + next)
 }
