@@ -98,6 +98,25 @@ test "one reference serves many plates, each on its own scale and with its own v
   })
 }
 
+test "a rejected plate still loses the reference's bias" {
+  one_control = """
+    NA 90 0 0 0 100
+    NA  0 0 0 0 100
+    NA  0 0 0 0 100
+     0  0 0 0 0 100
+    """
+  with_server(() => {
+    agree("a", "{four_rows}{criteria()}BIAS reference\n")
+    _ = report_for("a", reference("0 20 20 20 20 100\n" + "0 0 0 0 0 100\n".repeat(3)))
+    report = report_for("a", plate(one_control))
+    expect report.plate_line
+      == "PLATE p rejected reason=too_few_controls z_prime=NA wells=24 "
+        + "promising=0 doubtful=0 bias=reference reference=r"
+    expect report.has("WELL A2 sample 90 70.00 both unreliable")
+    expect report.has("WELL A3 sample 0 -20.00 both unreliable")
+  })
+}
+
 test "a row with too few usable samples on the reference isn't corrected" {
   with_server(() => {
     agree("a", "{four_rows}{criteria()}BIAS reference\n")

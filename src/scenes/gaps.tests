@@ -74,6 +74,34 @@ test "a plate that's filled a row at a time loses its one column's bias" {
   })
 }
 
+test "a low short row doesn't move the only other row" {
+  grid = """
+    0   0   0 0 0 0 100
+    0 -80 -80 0 0 0 100
+    """
+  with_server(() => {
+    agree("a", "LAYOUT NSSSSSF NSSXXXF\n{criteria()}")
+    report = report_for("a", plate(grid))
+    for column in 2..=6 {
+      expect report.has("WELL A{column} sample 0 0.00 row_only inactive")
+    }
+
+    expect report.has("WELL B2 sample -80 -80.00 uncorrected inactive")
+  })
+}
+
+test "a low short column doesn't move the only other column" {
+  with_server(() => {
+    agree("a", "LAYOUT NSSF NSSF NSXF NSXF NSXF\n{criteria()}")
+    report = report_for("a", plate("0 0 -80 100\n".repeat(2) + "0 0 0 100\n".repeat(3)))
+    for row in "A B C D E".words() {
+      expect report.has("WELL {row}2 sample 0 0.00 column_only inactive")
+    }
+
+    expect report.has("WELL A3 sample -80 -80.00 uncorrected inactive")
+  })
+}
+
 // README.md gives this as a limit of the polish.
 test "a second gap can lose both of a small plate's actives" {
   grid = """

@@ -39,6 +39,37 @@ test "a refused line is named, and nothing after it is carried out" {
   })
 }
 
+test "a malformed line is refused ahead of one that's out of place" {
+  with_server(() => {
+    expect refusal_for("a", "AMEND A96\n") == "ERROR no_plate line 1: send PLATE first"
+    expect refusal_for("b", "AMEND A97\n")
+      == "ERROR no_such_well line 1: that well isn't in the layout"
+    expect refusal_for("c", "READ A1\t\t0\n")
+      == "ERROR bad_reading line 1: a reading is NA, 0, or a number from 1e-30 to 1e30 "
+        + "of either sign; write NA for an empty cell"
+
+    for client in ["d", "e"] { agree(client, four_rows + criteria()) }
+    expect refusal_for("d", "PLATE p\nBIAS rows\n")
+      == "ERROR bad_command line 4: unknown command, or the wrong number of words"
+    expect refusal_for("e", "PLATE p\nBIAS none\n")
+      == "ERROR plate_open line 4: send END for the open plate first"
+  })
+}
+
+test "the explanations are sent whole" {
+  with_server(() => {
+    expect refusal_for("a", "LAYOUT NF NSF\n")
+      == "ERROR bad_shape line 1: a layout has 1 to 64 rows, all with the same 1 to 96 wells"
+    expect refusal_for("b", "LAYOUT NSF\n")
+      == "ERROR too_few_controls line 1: a layout needs at least two N wells and two F wells"
+
+    agree("c", "{four_rows}{criteria()}BIAS reference\n")
+    expect refusal_for("c", "PLATE p\n")
+      == "ERROR no_reference line 4: BIAS reference needs an accepted REFERENCE for this layout "
+        + "and test, with three usable samples in some row or column"
+  })
+}
+
 test "a mistyped exclusion means no report, and earlier plates still get theirs" {
   with_server(() => {
     agree("a", "LAYOUT NF NF\n{criteria()}")

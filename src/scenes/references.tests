@@ -58,6 +58,30 @@ test "a reference that measured one row is kept, and corrects just that row" {
   })
 }
 
+test "a reference that measured one column is kept, and corrects just that column" {
+  one_column = """
+    0 30  0 NA NA 100
+    0 30 NA  0 NA 100
+    0 30 NA NA  0 100
+    0 NA  0  0 NA 100
+    """
+  one_active = """
+    0 30 0 0 0 100
+    0 90 0 0 0 100
+    0 30 0 0 0 100
+    0 30 0 0 0 100
+    """
+  with_server(() => {
+    agree("a", under_reference)
+    _ = report_for("a", reference(one_column))
+    report = report_for("a", plate(one_active))
+    expect report.plate_line.ends_with(" promising=1 doubtful=0 bias=reference reference=r")
+    expect report.has("WELL B2 sample 90 60.00 column_only promising")
+    expect report.has("WELL D2 sample 30 0.00 column_only inactive")
+    expect report.has("WELL A3 sample 0 0.00 uncorrected inactive")
+  })
+}
+
 test "new letters or a new minimum score keep the reference, but a new test doesn't" {
   same_test = "CRITERIA min_score=60 min_z_prime=0.50 min_controls=2 full_effect=higher\n"
   new_test =
@@ -157,6 +181,26 @@ test "a reference that's amended until it measures no line leaves none" {
   })
 }
 
+test "an amended reference keeps its own minimum score, and later plates follow it" {
+  one_active = """
+    0 20 20 20 20 100
+    0  0  0  0  0 100
+    0  0 60  0  0 100
+    0  0  0  0  0 100
+    """
+  with_server(() => {
+    agree("a", four_rows + criteria())
+    _ = report_for("a", reference(one_active))
+    agree("a", "BIAS none\n{criteria(min_score: 70)}")
+    expect report_for("a", "AMEND A4 A5\n").plate_line
+      == "PLATE r accepted reason=none z_prime=1 wells=24 promising=1 doubtful=0 amended=1"
+
+    agree("a", "BIAS reference\n")
+    report = report_for("a", plate("0 65 0 0 0 100\n" + "0 0 0 0 0 100\n".repeat(3)))
+    expect report.has("WELL A2 sample 65 65.00 column_only inactive")
+  })
+}
+
 test "amending a discarded reference gives its report, but doesn't bring it back" {
   change = each("LAYOUT NF NF\n", criteria(min_z_prime: "0.6"))
   with_server(() => {
@@ -190,5 +234,20 @@ test "amending a plate leaves the reference alone" {
     series = report_for("a", plate(dose_series))
     expect report_for("a", "AMEND A1 B1 C1\n").plate_line.starts_with("PLATE p rejected ")
     expect report_for("a", plate(dose_series)) == series
+  })
+}
+
+test "amending a plate under own leaves an earlier reference alone" {
+  quiet_rows = "0 0 0 0 0 100\n".repeat(3)
+  with_server(() => {
+    agree("a", four_rows + criteria())
+    _ = report_for("a", reference("0 20 20 20 20 100\n" + quiet_rows))
+    _ = report_for("a", plate("0 40 40 40 40 100\n" + quiet_rows))
+    expect report_for("a", "AMEND A4 A5\n").plate_line
+      == "PLATE p accepted reason=none z_prime=1 wells=24 promising=0 doubtful=0 amended=1"
+
+    agree("a", "BIAS reference\n")
+    report = report_for("a", plate("0 80 0 0 0 100\n" + quiet_rows, name: "q"))
+    expect report.has("WELL A2 sample 80 60.00 both promising")
   })
 }
