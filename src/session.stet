@@ -9,6 +9,9 @@ import ./refusal { Refusal }
 import ./report { Report }
 import ./scoring
 
+// The plate that began last. Once it has ended, it's kept for AMEND until the next one begins.
+type LatestPlate = no_plate | open(Plate) | ended(EndedPlate)
+
 // A plate that has been reported, and how many times it has been amended since.
 data EndedPlate { plate: Plate, amendments: Size }
 
@@ -18,19 +21,18 @@ pub unique type Session {
   criteria: Criteria? = none,
   bias_choice: BiasChoice = :own,
   reference: Reference? = none,
-  plate: Plate? = none,
-  ended: EndedPlate? = none,  // the last plate, until the next begins
+  latest: LatestPlate = :no_plate,
   sets_reference: Bool = false,  // whether the latest plate is a REFERENCE that isn't discarded
   last_reference: ProofOnly<Plate?> = proof_only(none),  // the latest, as amended, even if rejected
 }
   // **A plate is judged by the layout and the test that were agreed when it began.**
-  claim if @plate is some(open) {
+  claim if @latest is :open(open) {
     @layout == open.layout and @criteria is some(agreed) and identical(agreed, open.criteria)
   }
 
   // **A plate never begins with a reference that stands rejected or replaced,** or that was read
   // at another size or under another test.
-  claim if @plate is some(open) and open.bias_source is :reference(used) {
+  claim if @latest is :open(open) and open.bias_source is :reference(used) {
     @reference is some(kept) and identical(used, kept)
   }
 
@@ -46,14 +48,12 @@ pub unique type Session {
   // **A reference that's kept has found the bias of some row or column.**
   claim if @reference is some(kept) { kept.bias.rows.size + kept.bias.columns.size > 0 }
 
-  claim if @plate is some(open) and @sets_reference { open.bias_source is :own }
+  claim if @latest is :open(open) and @sets_reference { open.bias_source is :own }
 
   // **No later plate loses a bias that was found with a well that's been amended out.**
-  claim if @ended is some(last) and @sets_reference {
+  claim if @latest is :ended(last) and @sets_reference {
     identical(@last_reference, some(last.plate)) and @could_take_as_reference(last.plate)
   }
-
-  claim @plate is none or @ended is none
 
 spec fn Session.could_take_as_reference(self, origin: Plate) -> Bool {
   origin.bias_source is :own
@@ -86,7 +86,7 @@ pub type Reply =
   | report(Report, amendments: Size)
 
 pub fn Session.new() -> Session {
-  claim result.layout is none and result.criteria is none and result.plate is none
+  claim result.layout is none and result.criteria is none and result.latest is :no_plate
   claim result.bias_choice is :own and result.reference is none
 
   Session {}
@@ -96,17 +96,17 @@ pub fn Session.new() -> Session {
 spec fn Session.allows(self, command: Command) -> Bool {
   match command {
     :blank => true
-    :set_layout(_) | :set_criteria(_) | :set_bias(_) => @plate is none
-    :begin_plate(_) => @plate is none
+    :set_layout(_) | :set_criteria(_) | :set_bias(_) => @latest is not :open(_)
+    :begin_plate(_) => @latest is not :open(_)
       and @layout is not none
       and @criteria is not none
       and (@bias_choice is not :reference or @reference is not none)
-    :begin_reference(_) => @plate is none and @layout is not none and @criteria is not none
-    :record(first, readings) => @plate is some(open) and open.awaits_readings(first, readings.size)
-    :exclude(positions) => @plate is some(open) and open.has_wells_at(positions)
-    :end_plate => @plate is not none
-    :amend(positions) =>
-      @plate is none and @ended is some(last) and last.plate.has_wells_at(positions)
+    :begin_reference(_) => @latest is not :open(_) and @layout is not none and @criteria is not none
+    :record(first, readings) =>
+      @latest is :open(open) and open.awaits_readings(first, readings.size)
+    :exclude(positions) => @latest is :open(open) and open.has_wells_at(positions)
+    :end_plate => @latest is :open(_)
+    :amend(positions) => @latest is :ended(last) and last.plate.has_wells_at(positions)
   }
 }
 
@@ -155,26 +155,26 @@ pub fn Session.apply(edit self, command: Command) -> Reply {
   // Only PLATE and REFERENCE open a plate, which has the name that was sent and no earlier plate's
   // wells. A reference is scored by its own polish, whichever choice is in force.
   claim if succeeds and command is :begin_plate(name) {
-    @plate is some(open)
+    @latest is :open(open)
       and open.name == name
       and open.is_untouched()
       and @has_chosen(open.bias_source)
       and not @sets_reference
   } else if succeeds and command is :begin_reference(name) {
-    @plate is some(open)
+    @latest is :open(open)
       and open.name == name
       and open.is_untouched()
       and open.bias_source is :own
       and @sets_reference
   } else {
-    (old @plate is not none or @plate is none)
+    (old @latest is :open(_) or @latest is not :open(_))
       and @sets_reference
         == (old @sets_reference and not (succeeds and (old self).loses_reference_to(command)))
   }
 
   // An open plate stays open, on the same terms, until END.
-  claim if old @plate is some(before) and command is not :end_plate {
-    @plate is some(after)
+  claim if old @latest is :open(before) and command is not :end_plate {
+    @latest is :open(after)
       and after.has_same_terms(before)
       and @sets_reference == old @sets_reference
   }
@@ -182,8 +182,7 @@ pub fn Session.apply(edit self, command: Command) -> Reply {
   // END and AMEND report the plate that they keep, and nothing else gives a report.
   claim (succeeds and result is :report(_, _)) == (succeeds and command is :end_plate | :amend(_))
   claim if succeeds and result is :report(sent, amendments) {
-    @plate is none
-      and @ended is some(last)
+    @latest is :ended(last)
       and identical(sent, report.assess(last.plate))
       and amendments == last.amendments
   }
@@ -192,22 +191,24 @@ pub fn Session.apply(edit self, command: Command) -> Reply {
   // counted. Nothing else changes it, until the next plate begins.
   claim if succeeds {
     match command {
-      :end_plate =>
-        @ended is some(last) and identical(some(last.plate), old @plate) and last.amendments == 0
-      :amend(positions) => old @ended is some(before)
-        and @ended is some(after)
+      :end_plate => old @latest is :open(before)
+        and @latest is :ended(after)
+        and identical(after.plate, before)
+        and after.amendments == 0
+      :amend(positions) => old @latest is :ended(before)
+        and @latest is :ended(after)
         and after.plate.has_same_terms(before.plate)
         and after.plate.is_after_excluding(before.plate, positions)
         and after.amendments == before.amendments + 1
-      :begin_plate(_) | :begin_reference(_) => @ended is none
-      else => identical(@ended, old @ended)
+      :begin_plate(_) | :begin_reference(_) | :record(_, _) | :exclude(_) => @latest is :open(_)
+      else => identical(@latest, old @latest)
     }
   }
 
   // Each report of a reference puts it in place of the last, or leaves none if it's rejected or
   // measured no line. Nothing else gives a reference, so **one that's discarded never comes back.**
   claim if succeeds and command is :end_plate | :amend(_) and old @sets_reference {
-    @ended is some(last)
+    @latest is :ended(last)
       and identical(@last_reference, some(last.plate))
       and (@reference is not none)
         == (report.passes_test(last.plate) and scoring.measures_a_line(last.plate.measurements()))
@@ -219,7 +220,7 @@ pub fn Session.apply(edit self, command: Command) -> Reply {
 
   // **A reading is never dropped or replaced, and nor is an exclusion.** READ and EXCLUDE change
   // just the wells that they name, and no other command changes any, even if it's refused.
-  claim if old @plate is some(before) and @plate is some(after) {
+  claim if old @latest is :open(before) and @latest is :open(after) {
     match command {
       :record(first, readings) => fails or after.is_after_reading(before, first, readings)
       :exclude(positions) => fails or after.is_after_excluding(before, positions)
@@ -249,15 +250,15 @@ pub fn Session.apply(edit self, command: Command) -> Reply {
     :begin_plate(name) => @begin(name, is_reference: false)
     :begin_reference(name) => @begin(name, is_reference: true)
     :record(first, readings) => {
-      edit plate = @plate else fail Refusal.no_plate
+      :open(plate) = edit @latest else fail Refusal.no_plate
       plate.record_from(first, readings)
     }
     :exclude(positions) => {
-      edit plate = @plate else fail Refusal.no_plate
+      :open(plate) = edit @latest else fail Refusal.no_plate
       plate.exclude_all(positions)
     }
     :end_plate => {
-      plate = @plate.take() else fail Refusal.no_plate
+      :open(plate) = replace(edit @latest, :no_plate) else fail Refusal.no_plate
       return @conclude(plate, amendments: 0)
     }
     :amend(positions) => return @amend(positions)
@@ -266,22 +267,22 @@ pub fn Session.apply(edit self, command: Command) -> Reply {
   :nothing
 }
 
-pub fn Session.has_open_plate(self) -> Bool { @plate is not none }
+pub fn Session.has_open_plate(self) -> Bool { @latest is :open(_) }
 
 fn Session.begin(edit self, name: Str, is_reference: Bool) {
   @check_between_plates()
   layout = @layout else fail Refusal.no_layout
   criteria = @criteria else fail Refusal.no_criteria
   source: BiasSource = if is_reference { :own } else { @chosen_source() }
-  @ended = none
-  @plate = Plate(name, layout, criteria, source)
+  @latest = :no_plate  // This frees the last plate's wells before the next one's are made.
+  @latest = :open(Plate(name, layout, criteria, source))
   @sets_reference = is_reference
 }
 
 // The plate has its own layout, criteria and source of bias, so later ones have no part in this.
 fn Session.amend(edit self, positions: [Position]) -> Reply {
   @check_between_plates()
-  var last = @ended.take() else fail Refusal.no_plate
+  var :ended(last) = replace(edit @latest, :no_plate) else fail Refusal.no_plate
   last.plate.exclude_all(positions)
   last.amendments += 1
   @conclude(last.plate, last.amendments)
@@ -289,7 +290,7 @@ fn Session.amend(edit self, positions: [Position]) -> Reply {
 
 // Reports a plate, and keeps it for AMEND. Later plates go by a reference's latest report.
 fn Session.conclude(edit self, take plate: Plate, amendments: Size) -> Reply {
-  proved require @plate is none and if @sets_reference { @could_take_as_reference(plate) }
+  proved require @latest is :no_plate and if @sets_reference { @could_take_as_reference(plate) }
 
   finished = report.assess(plate)
   if @sets_reference {
@@ -297,13 +298,13 @@ fn Session.conclude(edit self, take plate: Plate, amendments: Size) -> Reply {
     @last_reference = proof_only(plate)
   }
 
-  @ended = EndedPlate { plate, amendments }
+  @latest = :ended(EndedPlate { plate, amendments })
   :report(finished, amendments)
 }
 
 // Amending the plate that it came from can't bring it back.
 fn Session.discard_reference(edit self) {
-  proved require @plate is none
+  proved require @latest is not :open(_)
 
   @reference = none
   @sets_reference = false
