@@ -15,6 +15,9 @@ type LatestPlate = no_plate | open(Plate) | ended(EndedPlate)
 // A plate that has been reported, and how many times it has been amended since.
 data EndedPlate { plate: Plate, amendments: Size }
 
+// A REFERENCE is discarded if the layout's size or the controls' test changes after it.
+type PlateKind = ordinary | reference | discarded_reference
+
 // It can't be copied, so a command can't be undone, or lost on a copy.
 pub unique type Session {
   layout: Layout? = none,
@@ -22,7 +25,7 @@ pub unique type Session {
   bias_choice: BiasChoice = :own,
   reference: Reference? = none,
   latest: LatestPlate = :no_plate,
-  sets_reference: Bool = false,  // whether the latest plate is a REFERENCE that isn't discarded
+  latest_kind: PlateKind = :ordinary,
   last_reference: ProofOnly<Plate?> = proof_only(none),  // the latest, as amended, even if rejected
 }
   // **A plate is judged by the layout and the test that were agreed when it began.**
@@ -48,10 +51,10 @@ pub unique type Session {
   // **A reference that's kept has found the bias of some row or column.**
   claim if @reference is some(kept) { kept.bias.rows.size + kept.bias.columns.size > 0 }
 
-  claim if @latest is :open(open) and @sets_reference { open.bias_source is :own }
+  claim if @latest is :open(open) and @latest_kind is :reference { open.bias_source is :own }
 
   // **No later plate loses a bias that was found with a well that's been amended out.**
-  claim if @latest is :ended(last) and @sets_reference {
+  claim if @latest is :ended(last) and @latest_kind is :reference {
     identical(@last_reference, some(last.plate)) and @could_take_as_reference(last.plate)
   }
 
@@ -159,24 +162,27 @@ pub fn Session.apply(edit self, command: Command) -> Reply {
       and open.name == name
       and open.is_untouched()
       and @has_chosen(open.bias_source)
-      and not @sets_reference
+      and @latest_kind is :ordinary
   } else if succeeds and command is :begin_reference(name) {
     @latest is :open(open)
       and open.name == name
       and open.is_untouched()
       and open.bias_source is :own
-      and @sets_reference
+      and @latest_kind is :reference
   } else {
     (old @latest is :open(_) or @latest is not :open(_))
-      and @sets_reference
-        == (old @sets_reference and not (succeeds and (old self).loses_reference_to(command)))
+      and if succeeds
+          and (old self).loses_reference_to(command)
+          and old @latest_kind is :reference {
+            @latest_kind is :discarded_reference
+          } else {
+            @latest_kind == old @latest_kind
+          }
   }
 
   // An open plate stays open, on the same terms, until END.
   claim if old @latest is :open(before) and command is not :end_plate {
-    @latest is :open(after)
-      and after.has_same_terms(before)
-      and @sets_reference == old @sets_reference
+    @latest is :open(after) and after.has_same_terms(before) and @latest_kind == old @latest_kind
   }
 
   // END and AMEND report the plate that they keep, and nothing else gives a report.
@@ -207,7 +213,7 @@ pub fn Session.apply(edit self, command: Command) -> Reply {
 
   // Each report of a reference puts it in place of the last, or leaves none if it's rejected or
   // measured no line. Nothing else gives a reference, so **one that's discarded never comes back.**
-  claim if succeeds and command is :end_plate | :amend(_) and old @sets_reference {
+  claim if succeeds and command is :end_plate | :amend(_) and old @latest_kind is :reference {
     @latest is :ended(last)
       and identical(@last_reference, some(last.plate))
       and (@reference is not none)
@@ -247,8 +253,8 @@ pub fn Session.apply(edit self, command: Command) -> Reply {
       @bias_choice = choice
       return :bias_set
     }
-    :begin_plate(name) => @begin(name, is_reference: false)
-    :begin_reference(name) => @begin(name, is_reference: true)
+    :begin_plate(name) => @begin(name, :ordinary)
+    :begin_reference(name) => @begin(name, :reference)
     :record(first, readings) => {
       :open(plate) = edit @latest else fail Refusal.no_plate
       plate.record_from(first, readings)
@@ -269,14 +275,14 @@ pub fn Session.apply(edit self, command: Command) -> Reply {
 
 pub fn Session.has_open_plate(self) -> Bool { @latest is :open(_) }
 
-fn Session.begin(edit self, name: Str, is_reference: Bool) {
+fn Session.begin(edit self, name: Str, kind: PlateKind) {
   @check_between_plates()
   layout = @layout else fail Refusal.no_layout
   criteria = @criteria else fail Refusal.no_criteria
-  source: BiasSource = if is_reference { :own } else { @chosen_source() }
+  source: BiasSource = if kind is :ordinary { @chosen_source() } else { :own }
   @latest = :no_plate  // This frees the last plate's wells before the next one's are made.
   @latest = :open(Plate(name, layout, criteria, source))
-  @sets_reference = is_reference
+  @latest_kind = kind
 }
 
 // The plate has its own layout, criteria and source of bias, so later ones have no part in this.
@@ -290,10 +296,11 @@ fn Session.amend(edit self, positions: [Position]) -> Reply {
 
 // Reports a plate, and keeps it for AMEND. Later plates go by a reference's latest report.
 fn Session.conclude(edit self, take plate: Plate, amendments: Size) -> Reply {
-  proved require @latest is :no_plate and if @sets_reference { @could_take_as_reference(plate) }
+  proved require @latest is :no_plate
+  proved require if @latest_kind is :reference { @could_take_as_reference(plate) }
 
   finished = report.assess(plate)
-  if @sets_reference {
+  if @latest_kind is :reference {
     @reference = reference_from(finished)
     @last_reference = proof_only(plate)
   }
@@ -307,7 +314,7 @@ fn Session.discard_reference(edit self) {
   proved require @latest is not :open(_)
 
   @reference = none
-  @sets_reference = false
+  if @latest_kind is :reference { @latest_kind = :discarded_reference }
 }
 
 fn Session.chosen_source(self) -> BiasSource {
