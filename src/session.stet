@@ -9,6 +9,8 @@ import ./refusal { Refusal }
 import ./report { Report }
 import ./scoring
 
+part session_references
+
 // The plate that began last. Once it has ended, it's kept for AMEND until the next one begins.
 type LatestPlate = no_plate | open(Plate) | ended(EndedPlate)
 
@@ -23,10 +25,10 @@ pub unique type Session {
   layout: Layout? = none,
   criteria: Criteria? = none,
   bias_choice: BiasChoice = :own,
-  reference: Reference? = none,
   latest: LatestPlate = :no_plate,
   latest_kind: PlateKind = :ordinary,
-  last_reference: ProofOnly<Plate?> = proof_only(none),  // the latest, as amended, even if rejected
+  reference: Reference? = none,
+  reference_origin: ProofOnly<Plate?> = proof_only(none),  // the plate that `reference` came from
 }
   // **A plate is judged by the layout and the test that were agreed when it began.**
   claim if @latest is :open(open) {
@@ -40,46 +42,21 @@ pub unique type Session {
   }
 
   claim if @reference is some(kept) {
-    @last_reference is some(origin)
+    @reference_origin is some(origin)
       and is_made_from(kept, origin)
-      and @layout is some(layout)
-      and is_same_size(layout, origin.layout)
-      and @criteria is some(agreed)
-      and is_same_test(agreed, origin.criteria)
+      and @could_take_as_reference(origin)
   }
 
   // **A reference that's kept has found the bias of some row or column.**
   claim if @reference is some(kept) { kept.bias.rows.size + kept.bias.columns.size > 0 }
 
+  // A reference is scored by its own polish, whichever choice is in force.
   claim if @latest is :open(open) and @latest_kind is :reference { open.bias_source is :own }
 
   // **No later plate loses a bias that was found with a well that's been amended out.**
   claim if @latest is :ended(last) and @latest_kind is :reference {
-    identical(@last_reference, some(last.plate)) and @could_take_as_reference(last.plate)
+    identical(@reference_origin, some(last.plate)) and @could_take_as_reference(last.plate)
   }
-
-spec fn Session.could_take_as_reference(self, origin: Plate) -> Bool {
-  origin.bias_source is :own
-    and @layout is some(layout)
-    and is_same_size(layout, origin.layout)
-    and @criteria is some(agreed)
-    and is_same_test(agreed, origin.criteria)
-}
-
-// Whether `origin` passed its test, and the reference has its name and what its own polish found.
-spec fn is_made_from(reference: Reference, origin: Plate) -> Bool {
-  report.passes_test(origin)
-    and reference.name == origin.name
-    and scoring.is_bias_of(reference.bias, origin.measurements(), :own)
-}
-
-spec fn is_same_size(a: Layout, b: Layout) -> Bool { a.rows == b.rows and a.columns == b.columns }
-
-spec fn is_same_test(a: Criteria, b: Criteria) -> Bool {
-  a.full_effect == b.full_effect
-    and a.min_controls == b.min_controls
-    and a.min_z_prime == b.min_z_prime
-}
 
 pub type Reply =
   | nothing
@@ -113,24 +90,6 @@ spec fn Session.allows(self, command: Command) -> Bool {
   }
 }
 
-spec fn Session.loses_reference_to(self, command: Command) -> Bool {
-  match command {
-    :set_layout(sent) => @layout is some(last) and not is_same_size(last, sent)
-    :set_criteria(sent) => @criteria is some(last) and not is_same_test(last, sent)
-    else => false
-  }
-}
-
-// Whether a plate that begins now should take its bias from `source`.
-spec fn Session.has_chosen(self, source: BiasSource) -> Bool {
-  match source {
-    :own => @bias_choice is :own
-    :left_in => @bias_choice is :left_in
-    :reference(used) =>
-      @bias_choice is :reference and @reference is some(kept) and identical(used, kept)
-  }
-}
-
 pub fn Session.apply(edit self, command: Command) -> Reply {
   // Every valid command is taken, and every other one is refused.
   claim succeeds == (old self).allows(command)
@@ -156,28 +115,11 @@ pub fn Session.apply(edit self, command: Command) -> Reply {
   }
 
   // Only PLATE and REFERENCE open a plate, which has the name that was sent and no earlier plate's
-  // wells. A reference is scored by its own polish, whichever choice is in force.
-  claim if succeeds and command is :begin_plate(name) {
-    @latest is :open(open)
-      and open.name == name
-      and open.is_untouched()
-      and @has_chosen(open.bias_source)
-      and @latest_kind is :ordinary
-  } else if succeeds and command is :begin_reference(name) {
-    @latest is :open(open)
-      and open.name == name
-      and open.is_untouched()
-      and open.bias_source is :own
-      and @latest_kind is :reference
+  // wells.
+  claim if succeeds and command is :begin_plate(name) | :begin_reference(name) {
+    @latest is :open(open) and open.name == name and open.is_untouched()
   } else {
-    (old @latest is :open(_) or @latest is not :open(_))
-      and if succeeds
-          and (old self).loses_reference_to(command)
-          and old @latest_kind is :reference {
-            @latest_kind is :discarded_reference
-          } else {
-            @latest_kind == old @latest_kind
-          }
+    old @latest is :open(_) or @latest is not :open(_)
   }
 
   // An open plate stays open, on the same terms, until END.
@@ -211,19 +153,6 @@ pub fn Session.apply(edit self, command: Command) -> Reply {
     }
   }
 
-  // Each report of a reference puts it in place of the last, or leaves none if it's rejected or
-  // measured no line. Nothing else gives a reference, so **one that's discarded never comes back.**
-  claim if succeeds and command is :end_plate | :amend(_) and old @latest_kind is :reference {
-    @latest is :ended(last)
-      and identical(@last_reference, some(last.plate))
-      and (@reference is not none)
-        == (report.passes_test(last.plate) and scoring.measures_a_line(last.plate.measurements()))
-  } else if succeeds and (old self).loses_reference_to(command) {
-    identical(@last_reference, old @last_reference) and @reference is none
-  } else {
-    identical(@last_reference, old @last_reference) and identical(@reference, old @reference)
-  }
-
   // **A reading is never dropped or replaced, and nor is an exclusion.** READ and EXCLUDE change
   // just the wells that they name, and no other command changes any, even if it's refused.
   claim if old @latest is :open(before) and @latest is :open(after) {
@@ -232,6 +161,13 @@ pub fn Session.apply(edit self, command: Command) -> Reply {
       :exclude(positions) => fails or after.is_after_excluding(before, positions)
       else => identical(after.wells, before.wells)
     }
+  }
+
+  // References come and go just as session_references.stet says. A refused line changes none.
+  claim if succeeds {
+    @has_right_kind_after(old self, command) and @has_right_reference_after(old self, command)
+  } else {
+    @latest_kind == old @latest_kind and @has_same_reference(old self)
   }
 
   match command {
@@ -302,34 +238,11 @@ fn Session.conclude(edit self, take plate: Plate, amendments: Size) -> Reply {
   finished = report.assess(plate)
   if @latest_kind is :reference {
     @reference = reference_from(finished)
-    @last_reference = proof_only(plate)
+    @reference_origin = proof_only(plate)
   }
 
   @latest = :ended(EndedPlate { plate, amendments })
   :report(finished, amendments)
-}
-
-// Amending the plate that it came from can't bring it back.
-fn Session.discard_reference(edit self) {
-  proved require @latest is not :open(_)
-
-  @reference = none
-  if @latest_kind is :reference { @latest_kind = :discarded_reference }
-}
-
-fn Session.chosen_source(self) -> BiasSource {
-  match @bias_choice {
-    :own => :own
-    :left_in => :left_in
-    :reference => :reference(@reference else fail Refusal.no_reference)
-  }
-}
-
-// One that's rejected, or that measured no line, leaves no reference at all, since the client meant
-// to stop using the last.
-fn reference_from(finished: Report) -> Reference? {
-  if finished.verdict is not :accepted or finished.bias.is_empty() { return none }
-  Reference { name: finished.name, bias: finished.bias }
 }
 
 fn Session.check_between_plates(self) {
