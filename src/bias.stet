@@ -11,6 +11,9 @@ const fewest_samples = 3
 const settled_below = 0.0001
 const max_rounds = 100
 
+// Residuals and effects are measured from the plate's level, which is the median of its samples.
+const at_plate_level = 0.0
+
 pub data Sample { position: Position, score: F64 }
 
 // How far each row and column scores above a typical one. Those with too few samples aren't listed.
@@ -26,7 +29,10 @@ pub type BiasSource = own | left_in | reference(Reference)
 pub type Correction = both | row_only | column_only | uncorrected
 
 // A row or a column, with its samples' indexes and the total that has been subtracted from each.
-data Line { number: Int, members: List<Int>, effect: F64 = 0.0 }
+data Line { number: Int, members: List<Int>, effect: F64 = at_plate_level }
+
+// A plate's rows, or its columns. The short ones have too few samples to be polished or corrected.
+data Lines { long: List<Line>, short: List<Line> }
 
 pub fn Bias.empty() -> Bias { Bias { rows: Map(), columns: Map() } }
 
@@ -47,38 +53,34 @@ pub fn estimate(samples: [Sample], round_limit: Int = max_rounds) -> Bias {
   // Taking out the plate's level first puts the samples of a short line among all the others.
   level = stats.median(samples.map(sample => sample.score))
   var residuals = samples.map(sample => sample.score - level)
-  all_rows = sort_into_lines(samples, sample => sample.position.row)
-  all_columns = sort_into_lines(samples, sample => sample.position.column)
-  var rows = all_rows.filter(line => line.is_long())
-  var columns = all_columns.filter(line => line.is_long())
-  spec first_rows = rows
-  spec first_columns = columns
+  var rows = sort_into_lines(samples, sample => sample.position.row)
+  var columns = sort_into_lines(samples, sample => sample.position.column)
+  spec first_rows = rows.long
+  spec first_columns = columns.long
   for _ in 0..round_limit {
-    invariant are_same_lines(rows, first_rows) and are_same_lines(columns, first_columns)
+    invariant are_same_lines(rows.long, first_rows) and are_same_lines(columns.long, first_columns)
 
-    row_change = subtract_medians(edit rows, edit residuals)
-    column_change = subtract_medians(edit columns, edit residuals)
+    row_change = subtract_medians(edit rows.long, edit residuals)
+    column_change = subtract_medians(edit columns.long, edit residuals)
     if max(row_change, column_change) < settled_below { break }
   }
 
-  Bias {
-    rows: centered_effects(rows, short_effects(all_rows, residuals)),
-    columns: centered_effects(columns, short_effects(all_columns, residuals)),
-  }
+  Bias { rows: bias_of(rows, residuals), columns: bias_of(columns, residuals) }
 }
 
-fn sort_into_lines(samples: [Sample], line_of: fn(Sample) -> Int) -> List<Line> {
+fn sort_into_lines(samples: [Sample], line_of: fn(Sample) -> Int) -> Lines {
   claim every number: Int {
-    result.any(line => line.number == number and line.is_long())
+    result.long.any(line => line.number == number)
       == (samples.count(sample => line_of(sample) == number) >= 3)
   }
 
-  claim every line in result { line.is_within(samples.size) }
+  claim every line in result.long { line.members.size >= 3 and line.is_within(samples.size) }
+  claim every line in result.short { 1 <= line.members.size < 3 and line.is_within(samples.size) }
 
   var lines = Map<Int, Line>()
   for index, sample in samples {
     invariant every _, line in lines {
-      every member in line.members { 0 <= member < index }
+      line.members.size >= 1 and every member in line.members { 0 <= member < index }
     }
 
     invariant every key: Int {
@@ -94,13 +96,14 @@ fn sort_into_lines(samples: [Sample], line_of: fn(Sample) -> Int) -> List<Line> 
     lines.get_or_insert(number, Line { number, members: [] }).members.push(index)
   }
 
-  lines.values()
+  all = lines.values()
+  Lines { long: all.filter(line => line.is_long()), short: all.filter(line => not line.is_long()) }
 }
 
 fn Line.is_long(self) -> Bool { @members.size >= fewest_samples }
 
 fn Line.is_within(self, sample_count: Int) -> Bool {
-  @members.size >= 1 and @members.all(index => 0 <= index < sample_count)
+  @members.all(index => 0 <= index < sample_count)
 }
 
 spec fn are_same_lines(a: [Line], b: [Line]) -> Bool {
@@ -111,7 +114,7 @@ spec fn are_same_lines(a: [Line], b: [Line]) -> Bool {
 
 // Returns the size of the largest median.
 fn subtract_medians(edit lines: [Line], edit residuals: [F64]) -> F64 {
-  require every line in lines { line.is_within(residuals.size) }
+  require every line in lines { line.is_long() and line.is_within(residuals.size) }
 
   claim are_same_lines(lines, old lines)
 
@@ -126,37 +129,44 @@ fn subtract_medians(edit lines: [Line], edit residuals: [F64]) -> F64 {
   largest
 }
 
-// The effects of the lines that are too short to polish. The plate's level stands in for each
-// sample that such a line lacks, so that one active compound can't make it look biased.
-fn short_effects(lines: [Line], residuals: [F64]) -> List<F64> {
-  proved require every line in lines { line.is_within(residuals.size) }
+// How far each long line stands above a typical one. An effect that all lines share isn't bias.
+// It's the samples' level against the controls.
+fn bias_of(lines: Lines, residuals: [F64]) -> Map<Int, F64> {
+  proved require every line in lines.short { line.is_within(residuals.size) }
 
-  lines.filter(line => not line.is_long()).map(line => {
-    var values = line.members.map(index => residuals[index])
-    values.grow_to(fewest_samples, 0.0)
-    stats.median(values)
-  })
-}
-
-// An effect that all lines share isn't bias. It's the samples' level against the controls. Short
-// lines aren't corrected, but they do count in finding which lines are typical.
-fn centered_effects(lines: [Line], short: [F64]) -> Map<Int, F64> {
   claim every number: Int {
-    result.has(number) == lines.any(line => line.number == number)
+    result.has(number) == lines.long.any(line => line.number == number)
   }
 
-  if lines.is_empty() { return Map() }
-  effects = lines.map(line => line.effect)
+  if lines.long.is_empty() { return Map() }
+  long_effects = lines.long.map(line => line.effect)
+  short_effects = lines.short.map(line => short_line_effect(line, residuals))
+  typical = typical_effect(long_effects, short_effects)
+  Map.of(lines.long, line => (line.number, line.effect - typical))
+}
 
-  // Short lines that stand beyond the plate's level and every long line may just be active wells.
-  var low = 0.0, high = 0.0
-  for effect in effects {
+// The plate's level stands in for each sample that a short line lacks, so that one active compound
+// can't make it look biased.
+fn short_line_effect(line: Line, residuals: [F64]) -> F64 {
+  proved require line.is_within(residuals.size)
+
+  var values = line.members.map(index => residuals[index])
+  values.grow_to(fewest_samples, at_plate_level)
+  stats.median(values)
+}
+
+// The median of all the lines' effects. Short lines that stand beyond the plate's level and every
+// long line may just be active wells, so they can't take it outside that range.
+fn typical_effect(long_effects: [F64], short_effects: [F64]) -> F64 {
+  require long_effects.size >= 1
+
+  var low = at_plate_level, high = at_plate_level
+  for effect in long_effects {
     low = min(low, effect)
     high = max(high, effect)
   }
 
-  typical = min(max(stats.median(effects + short), low), high)
-  Map.of(lines, line => (line.number, line.effect - typical))
+  min(max(stats.median(long_effects + short_effects), low), high)
 }
 
 // Returns a sample's score without the bias of its row and column, and which of those were known.
