@@ -1,4 +1,5 @@
-// Finds the bias of each row and column by Tukey's median polish.
+// The bias of a plate's rows and columns: finding it by Tukey's median polish, and removing it.
+// A plate may instead lose the bias of a reference, or none, so those choices are here too.
 import ./position { Position }
 import ./stats
 
@@ -36,7 +37,8 @@ data Lines { long: List<Line>, short: List<Line> }
 
 pub fn Bias.empty() -> Bias { Bias { rows: Map(), columns: Map() } }
 
-pub fn Bias.is_empty(self) -> Bool { @rows.is_empty() and @columns.is_empty() }
+// This is false of a plate that's level, whose lines are listed with a bias of 0.
+pub fn Bias.measured_no_line(self) -> Bool { @rows.is_empty() and @columns.is_empty() }
 
 pub fn estimate(samples: [Sample], round_limit: Int = max_rounds) -> Bias {
   // Just the rows and columns that have three samples or more are corrected.

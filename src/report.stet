@@ -126,9 +126,10 @@ pub fn assess(plate: Plate) -> Report {
 
   claim scoring.is_bias_of(result.bias, plate.measurements(), plate.bias_source)
 
-  // The polish of a plate that passes finds some bias exactly when there's a line to measure.
+  // The polish of a plate that passes measures a line exactly when one has enough samples, even if
+  // it finds that line level.
   claim if plate.bias_source is :own and passes_test(plate) {
-    result.bias.is_empty() == not scoring.measures_a_line(plate.measurements())
+    result.bias.measured_no_line() == not scoring.measures_a_line(plate.measurements())
   }
 
   claim result.name == plate.name and identical(result.bias_source, plate.bias_source)

@@ -103,7 +103,8 @@ pub fn analyze(measurements: [Measurement], criteria: Criteria, source: BiasSour
 
   claim is_bias_of(result.bias, measurements, source)
   claim if source is :own {
-    result.bias.is_empty() == (result.scores.is_empty() or not measures_a_line(measurements))
+    result.bias.measured_no_line()
+      == (result.scores.is_empty() or not measures_a_line(measurements))
   }
 
   claim every position, _ in result.scores {
@@ -142,14 +143,16 @@ fn Scale.percent_effect(self, reading: F64) -> F64 {
 
 fn find_bias(source: BiasSource, scale: Scale, measurements: [Measurement]) -> Bias {
   claim identical(result, bias_from(source, scale, measurements))
-  claim if source is :own { result.is_empty() == not measures_a_line(measurements) }
+  claim if source is :own {
+    result.measured_no_line() == not measures_a_line(measurements)
+  }
 
   match source {
     :own => {
       // Controls tend to fill whole columns, so the polish would take their effect for bias.
       samples = measurements.filter(each => each.role is :sample).map(each => scale.sample(each))
       found = bias.estimate(samples)
-      proof is_empty_unless_measured(found, measurements)
+      proof lists_the_measured_lines(found, measurements)
       found
     }
     :left_in => Bias.empty()
@@ -157,8 +160,8 @@ fn find_bias(source: BiasSource, scale: Scale, measurements: [Measurement]) -> B
   }
 }
 
-// A bias that lists just the lines with three samples or more is empty when there are none.
-proof fn is_empty_unless_measured(found: Bias, measurements: [Measurement]) {
+// A bias that lists just the lines with three samples or more lists one exactly when there is one.
+proof fn lists_the_measured_lines(found: Bias, measurements: [Measurement]) {
   spec samples = measurements.filter(each => each.role is :sample)
 
   require every row: Int {
@@ -169,8 +172,8 @@ proof fn is_empty_unless_measured(found: Bias, measurements: [Measurement]) {
     found.columns.has(column) == (samples.count(each => each.position.column == column) >= 3)
   }
 
-  claim if measures_a_line(measurements) { not found.is_empty() }
-  claim if not measures_a_line(measurements) { found.is_empty() }
+  claim if measures_a_line(measurements) { not found.measured_no_line() }
+  claim if not measures_a_line(measurements) { found.measured_no_line() }
 
   prove every row, _ in found.rows {
     any well in samples { well.position.row == row }

@@ -94,6 +94,6 @@ fn Session.chosen_source(self) -> BiasSource {
 // One that's rejected, or that measured no line, leaves no reference at all, since the client meant
 // to stop using the last.
 fn reference_from(finished: Report) -> Reference? {
-  if finished.verdict is not :accepted or finished.bias.is_empty() { return none }
+  if finished.verdict is not :accepted or finished.bias.measured_no_line() { return none }
   Reference { name: finished.name, bias: finished.bias }
 }
