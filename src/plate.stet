@@ -28,7 +28,8 @@ pub type Plate {
       and well.role == @layout.roles[index]
   }
 
-pub spec fn Plate.has_same_terms(self, other: Plate) -> Bool {
+// A plate's terms are what had been agreed when it began.
+pub spec fn Plate.has_same_name_and_terms(self, other: Plate) -> Bool {
   @name == other.name
     and @layout == other.layout
     and identical(@criteria, other.criteria)
@@ -39,12 +40,7 @@ pub spec fn Plate.is_untouched(self) -> Bool {
   every well in @wells { well.entry is :unsent and not well.is_excluded }
 }
 
-pub fn Plate.new(
-  name: Str,
-  layout: Layout,
-  criteria: Criteria,
-  bias_source: BiasSource = :own,
-) -> Plate {
+pub fn Plate.new(name: Str, layout: Layout, criteria: Criteria, bias_source: BiasSource) -> Plate {
   // Nothing is carried over from another plate.
   claim result.name == name and result.layout == layout and identical(result.criteria, criteria)
   claim identical(result.bias_source, bias_source)
@@ -72,7 +68,7 @@ pub fn Plate.record(edit self, position: Position, reading: Reading?) {
     }
   }
 
-  claim @has_same_terms(old self)
+  claim @has_same_name_and_terms(old self)
 
   index = @layout.index_of(position) else fail Refusal.no_such_well
   if @wells[index].entry is not :unsent { fail Refusal.already_read }
@@ -113,7 +109,7 @@ pub spec fn Plate.is_after_reading(
 pub fn Plate.record_from(edit self, first: Position, readings: [Reading?]) {
   claim succeeds == (old self).awaits_readings(first, readings.size)
   claim if succeeds { @is_after_reading(old self, first, readings) }
-  claim @has_same_terms(old self)
+  claim @has_same_name_and_terms(old self)
 
   for offset, reading in readings {
     // The readings so far are each in their own well.
@@ -132,7 +128,7 @@ pub fn Plate.exclude(edit self, position: Position) {
       and identical(well.entry, old @wells[at].entry)
   }
 
-  claim @has_same_terms(old self)
+  claim @has_same_name_and_terms(old self)
 
   index = @layout.index_of(position) else fail Refusal.no_such_well
   @wells[index].is_excluded = true
@@ -155,7 +151,7 @@ pub spec fn Plate.is_after_excluding(self, before: Plate, positions: [Position])
 pub fn Plate.exclude_all(edit self, positions: [Position]) {
   claim succeeds == (old self).has_wells_at(positions)
   claim if succeeds { @is_after_excluding(old self, positions) }
-  claim @has_same_terms(old self)
+  claim @has_same_name_and_terms(old self)
 
   for position in positions { @exclude(position) }
 }

@@ -7,7 +7,7 @@ import ./report
 // Returns the words of the line for a lone sample, on a scale that runs from 0 to 100.
 fn sample_words(reading: plate.Reading, min_score: F64) -> List<Text> {
   criteria = Criteria { full_effect: :higher, min_controls: 2, min_z_prime: 0.5, min_score }
-  var lone = Plate("p", layout.parse(["SNNFF"]), criteria)
+  var lone = Plate("p", layout.parse(["SNNFF"]), criteria, :own)
   lone.record_from(Position { row: 0, column: 0 }, [reading, 0.0, 0.0, 100.0, 100.0])
   text(:report(report.assess(lone), 0)).lines()[1].words().map(word => Text(word))
 }

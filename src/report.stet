@@ -262,7 +262,7 @@ proof fn measures_usable_wells(wells: [Well]) {
 // **Unless a plate is polished, what one sample reads never changes another well's result.** Any
 // number of samples may read differently on these two plates, or be missing or excluded on one.
 pub proof fn samples_stand_alone(a: Plate, b: Plate) {
-  require a.has_same_terms(b), a.bias_source is not :own
+  require a.has_same_name_and_terms(b), a.bias_source is not :own
   require differ_only_in_samples(a.wells, b.wells)
 
   claim if assess(a) returns first and assess(b) returns second {
@@ -300,8 +300,8 @@ pub proof fn exclusions_settle_the_report(
   excluded: Plate,
   amended: Plate,
 ) {
-  require excluded.has_same_terms(sent), excluded.is_after_excluding(sent, positions)
-  require amended.has_same_terms(sent), amended.is_after_excluding(sent, positions)
+  require excluded.has_same_name_and_terms(sent), excluded.is_after_excluding(sent, positions)
+  require amended.has_same_name_and_terms(sent), amended.is_after_excluding(sent, positions)
 
   claim identical(excluded, amended)
   claim if assess(excluded) returns first and assess(amended) returns second {

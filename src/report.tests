@@ -4,7 +4,7 @@ const usual = Criteria { full_effect: :higher, min_controls: 2, min_z_prime: 0.5
 
 // Assesses a plate with one word of roles and one line of readings for each row.
 fn assess_grid(roles: Str, readings: Str, criteria: Criteria = usual) -> Report {
-  var plate = Plate("p", layout.parse(roles.words().list()), criteria)
+  var plate = Plate("p", layout.parse(roles.words().list()), criteria, :own)
   for row, line in readings.lines() {
     for column, word in line.words().list() {
       plate.record(Position { row, column }, word.to_float().map(value => Reading(value)))
@@ -135,7 +135,7 @@ test "a plate that's accepted has a score for each usable well" (readings: [Read
 }
 
 test "a well that's left out is excluded even if it wasn't read, and has no score" {
-  var plate = Plate("p", layout.parse(["NNFFXXSSSS"]), usual)
+  var plate = Plate("p", layout.parse(["NNFFXXSSSS"]), usual, :own)
   plate.record_from(Position { row: 0, column: 0 }, [
     0.0,
     0.0,

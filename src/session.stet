@@ -122,9 +122,11 @@ pub fn Session.apply(edit self, command: Command) -> Reply {
     old @latest is :open(_) or @latest is not :open(_)
   }
 
-  // An open plate stays open, on the same terms, until END.
+  // An open plate stays open, with the same name and terms, until END.
   claim if old @latest is :open(before) and command is not :end_plate {
-    @latest is :open(after) and after.has_same_terms(before) and @latest_kind == old @latest_kind
+    @latest is :open(after)
+      and after.has_same_name_and_terms(before)
+      and @latest_kind == old @latest_kind
   }
 
   // END and AMEND report the plate that they keep, and nothing else gives a report.
@@ -145,7 +147,7 @@ pub fn Session.apply(edit self, command: Command) -> Reply {
         and after.amendments == 0
       :amend(positions) => old @latest is :ended(before)
         and @latest is :ended(after)
-        and after.plate.has_same_terms(before.plate)
+        and after.plate.has_same_name_and_terms(before.plate)
         and after.plate.is_after_excluding(before.plate, positions)
         and after.amendments == before.amendments + 1
       :begin_plate(_) | :begin_reference(_) | :record(_, _) | :exclude(_) => @latest is :open(_)
