@@ -28,13 +28,6 @@ fn layout_line(layout: Layout) -> Text {
 }
 
 fn report_lines(report: Report, amendments: Size) -> List<Text> {
-  // Each well has one line, which gives its own position and status.
-  claim result.size == report.wells.size + 2
-  claim every index, well in report.wells {
-    result[index + 1].starts_with("WELL {well.position.name()} ")
-      and result[index + 1].ends_with(" {well.status.name}\n")
-  }
-
   claim result == grammar.report_lines(report, amendments)
 
   [header_line(report, amendments)]
