@@ -39,6 +39,8 @@ pub fn parse(line: [u8]) -> Command {
 fn has_empty_cell(read: Str) -> Bool {
   claim if read.words().list() is ["READ", _, ..] { result == grammar.has_empty_cell(read.bytes) }
 
+  // White space moves no reading if it's around the line, or between READ and the well's name.
+  // Without those and READ itself, what's left runs from the well's name to the last value.
   cells = read.trim().trim_prefix("READ").trim_start()
   for at in 1..cells.size {
     if cells[at] == '\t' and cells[at - 1].is_space() { return true }
