@@ -1,6 +1,5 @@
 #!/usr/bin/env python3
 """Checks that example/send.py exits with 0 only if every plate got its whole report."""
-import os
 import socket
 import subprocess
 import sys
@@ -8,7 +7,8 @@ from pathlib import Path
 from subprocess import PIPE
 from textwrap import dedent
 
-PORT = int(os.environ["PORT"])
+from server import PORT, running_server
+
 EXAMPLE = Path(__file__).resolve().parent.parent / "example"
 AGREED = b"LAYOUT NF NF\nCRITERIA full_effect=higher min_controls=2 min_z_prime=0.5 min_score=50\n"
 
@@ -103,17 +103,12 @@ def check_killed_server(server):
 
 
 def main():
-    command = [os.environ["PROGRAM"], "--listen", f"127.0.0.1:{PORT}"]
-    with subprocess.Popen(command, stdout=PIPE) as server:
-        try:
-            server.stdout.readline()
-            check_whole_runs()
-            check_amendments()
-            check_readme_examples()
-            check_cut_replies()
-            check_killed_server(server)
-        finally:
-            server.terminate()
+    with running_server() as server:
+        check_whole_runs()
+        check_amendments()
+        check_readme_examples()
+        check_cut_replies()
+        check_killed_server(server)
 
 
 main()

@@ -1,13 +1,12 @@
 #!/usr/bin/env python3
 """Streams the largest plates from many clients at once, and tries the ends of a real socket."""
-import os
 import random
 import socket
-import subprocess
 from concurrent.futures import ThreadPoolExecutor
 from threading import Thread
 
-PORT = int(os.environ["PORT"])
+from server import PORT, running_server
+
 ROWS = [a + b for a in ["", "A", "B"] for b in "ABCDEFGHIJKLMNOPQRSTUVWXYZ"][:64]
 CRITERIA = "CRITERIA full_effect=higher min_controls=2 min_z_prime=0.5 min_score=50\n"
 LARGEST = "LAYOUT " + f"N{'S' * 94}F " * 64 + "\n" + CRITERIA
@@ -102,18 +101,13 @@ def check_endings():
 
 
 def main():
-    command = [os.environ["PROGRAM"], "--listen", f"127.0.0.1:{PORT}"]
-    with subprocess.Popen(command, stdout=subprocess.PIPE) as server:
-        try:
-            server.stdout.readline()
-            with ThreadPoolExecutor(CLIENTS) as pool:
-                list(pool.map(stream_plates, range(CLIENTS)))
-                list(pool.map(stream_against_reference, range(CLIENTS)))
-                list(pool.map(stream_amendments, range(CLIENTS)))
-            check_longest_report()
-            check_endings()
-        finally:
-            server.terminate()
+    with running_server():
+        with ThreadPoolExecutor(CLIENTS) as pool:
+            list(pool.map(stream_plates, range(CLIENTS)))
+            list(pool.map(stream_against_reference, range(CLIENTS)))
+            list(pool.map(stream_amendments, range(CLIENTS)))
+        check_longest_report()
+        check_endings()
 
 
 main()

@@ -1,11 +1,11 @@
 #!/usr/bin/env python3
 """Compares the built server with a plain model, written from README.md, on made-up screens."""
-import os
 import random
 import socket
-import subprocess
 from collections import Counter
 from statistics import mean, median, stdev
+
+from server import PORT, running_server
 
 ROWS = [a + b for a in ["", "A", "B"] for b in "ABCDEFGHIJKLMNOPQRSTUVWXYZ"]
 ROLES = {"S": "sample", "N": "no_effect", "F": "full_effect", "X": "unused"}
@@ -233,28 +233,22 @@ def check_choices(stream, rng, rows, columns, amendments=0):
 
 
 def main():
-    port = int(os.environ["PORT"])
-    command = [os.environ["PROGRAM"], "--listen", f"127.0.0.1:{port}"]
-    with subprocess.Popen(command, stdout=subprocess.PIPE) as server:
-        try:
-            server.stdout.readline()
-            stream = socket.create_connection(("127.0.0.1", port), timeout=60).makefile("rw")
-            shapes = [(2, 3), (4, 6), (8, 12), (16, 24)] * 100 + [(32, 48), (64, 96)] * 4
-            rng = random.Random(1)
-            results = [check_plate(stream, rng, make_terms(rng, *shape)) for shape in shapes]
-            reasons = {reason for reason, _, _ in results}
-            assert len(reasons) == 4, f"some verdict was never tried: {reasons}"
-            statuses = {status for _, counts, _ in results for status in counts}
-            assert len(statuses) == 7, f"some status was never tried: {statuses}"
+    with running_server():
+        stream = socket.create_connection(("127.0.0.1", PORT), timeout=60).makefile("rw")
+        shapes = [(2, 3), (4, 6), (8, 12), (16, 24)] * 100 + [(32, 48), (64, 96)] * 4
+        rng = random.Random(1)
+        results = [check_plate(stream, rng, make_terms(rng, *shape)) for shape in shapes]
+        reasons = {reason for reason, _, _ in results}
+        assert len(reasons) == 4, f"some verdict was never tried: {reasons}"
+        statuses = {status for _, counts, _ in results for status in counts}
+        assert len(statuses) == 7, f"some status was never tried: {statuses}"
 
-            shapes = [(2, 3), (4, 6), (8, 12), (16, 24)] * 40 + [(64, 96)] * 3
-            used = sum(check_choices(stream, rng, *shape) for shape in shapes)
-            assert used >= 40, f"only {used} references were kept"
+        shapes = [(2, 3), (4, 6), (8, 12), (16, 24)] * 40 + [(64, 96)] * 3
+        used = sum(check_choices(stream, rng, *shape) for shape in shapes)
+        assert used >= 40, f"only {used} references were kept"
 
-            used = sum(check_choices(stream, rng, *shape, amendments=2) for shape in shapes)
-            assert used >= 40, f"only {used} amended references were kept"
-        finally:
-            server.terminate()
+        used = sum(check_choices(stream, rng, *shape, amendments=2) for shape in shapes)
+        assert used >= 40, f"only {used} amended references were kept"
 
 
 main()
