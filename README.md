@@ -344,7 +344,7 @@ scale. If they didn't, that connection would end with no report.
 
 ### Only tested
 
-- **The size of the bias.** test/reference.py compares some 1,500 made-up plates with a plain model,
+- **The size of the bias.** test/compare.py compares some 1,500 made-up plates with a plain model,
   under all three choices, and amends a third of them. Other tests plant a bias, or check that a
   polish that settles leaves every row and column level. Plates with gaps are drawn at random, to
   check that a lone biased line is leveled, and that a few actives move no other sample.
