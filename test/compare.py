@@ -2,13 +2,33 @@
 """Compares the built server with the plain model in model.py, on made-up screens."""
 import random
 import socket
-from collections import Counter
+from collections import Counter, namedtuple
+from dataclasses import dataclass
 
 import model
 from server import PORT, running_server
 
 ROWS = [a + b for a in ["", "A", "B"] for b in "ABCDEFGHIJKLMNOPQRSTUVWXYZ"]
 ROLES = {"S": "sample", "N": "no_effect", "F": "full_effect", "X": "unused"}
+
+# `window` is how far full effect reads from no effect.
+Terms = namedtuple("Terms", "layout window criteria")
+
+# The word after BIAS, the bias that the model is given, and how a PLATE line then ends.
+Choice = namedtuple("Choice", "word given_bias ending")
+OWN = Choice("own", None, "")
+NONE = Choice("none", ({}, {}), " bias=none")
+
+# A checked plate's reason for rejection, its count of each status, and the bias that it lost.
+Outcome = namedtuple("Outcome", "reason statuses bias")
+
+
+@dataclass
+class Plate:
+    terms: Terms
+    readings: dict
+    excluded: set
+    amendments: int = 0
 
 
 def make_layout(rng, rows, columns):
@@ -33,6 +53,26 @@ def make_readings(rng, layout, window):
         if rng.random() >= gaps:
             readings[row, column] = window * (3 + effect)
     return readings
+
+
+def make_terms(rng, rows, columns):
+    layout = make_layout(rng, rows, columns)
+    window = rng.choice([1, -1]) * 10 ** rng.uniform(-9, 9)
+    criteria = {
+        "full_effect": "higher" if (window > 0) == (rng.random() < 0.9) else "lower",
+        "min_controls": rng.choice([2, 3, 3, 8]),
+        "min_z_prime": rng.choice([0, 0.4, 0.4, 0.8]),
+        "min_score": rng.choice([-1.5, 0, 50, 50, 90]),
+    }
+    return Terms(layout, window, criteria)
+
+
+def make_plate(rng, terms):
+    """Some of the excluded wells have absurd readings, which would show if they were used."""
+    readings = make_readings(rng, terms.layout, terms.window)
+    excluded = {well for well in terms.layout if rng.random() < 0.04}
+    readings.update({well: 1e25 for well in excluded if rng.random() < 0.5})
+    return Plate(terms, readings, excluded)
 
 
 def name(well):
@@ -61,51 +101,40 @@ def exclude_lines(rng, excluded):
     return [f"EXCLUDE {' '.join(names[at : at + width])}" for at in range(0, len(names), width)]
 
 
-def make_terms(rng, rows, columns):
-    """Returns a layout, how far full effect reads from no effect, and criteria."""
-    layout = make_layout(rng, rows, columns)
-    window = rng.choice([1, -1]) * 10 ** rng.uniform(-9, 9)
-    criteria = {
-        "full_effect": "higher" if (window > 0) == (rng.random() < 0.9) else "lower",
-        "min_controls": rng.choice([2, 3, 3, 8]),
-        "min_z_prime": rng.choice([0, 0.4, 0.4, 0.8]),
-        "min_score": rng.choice([-1.5, 0, 50, 50, 90]),
-    }
-    return layout, window, criteria
+def send(stream, lines):
+    stream.write("".join(f"{line}\n" for line in lines))
+    stream.flush()
 
 
-def check_plate(stream, rng, terms, command="PLATE", given_bias=None, ending="", amendments=0):
-    """Sends a plate and amends it that many times. Returns what check_report found in the last."""
-    layout, window, criteria = terms
-    rows, columns = (last + 1 for last in max(layout))
-    readings = make_readings(rng, layout, window)
-    excluded = {well for well in layout if rng.random() < 0.04}
-    readings.update({well: 1e25 for well in excluded if rng.random() < 0.5})
-
-    body = read_lines(rng, layout, readings) + exclude_lines(rng, excluded)
+def send_plate(stream, rng, plate, command):
+    """Agrees on the plate's terms and sends it, in any order. Its report is left to be read."""
+    layout, _, criteria = plate.terms
+    body = read_lines(rng, layout, plate.readings) + exclude_lines(rng, plate.excluded)
     rng.shuffle(body)
+
+    rows, columns = (last + 1 for last in max(layout))
     words = ["".join(layout[row, column] for column in range(columns)) for row in range(rows)]
     settings = rng.sample([f"{key}={value}" for key, value in criteria.items()], 4)
     head = [f"LAYOUT {' '.join(words)}", f"CRITERIA {' '.join(settings)}", f"{command} p"]
-    stream.write("\n".join(head + body + ["END\n"]))
-    stream.flush()
+    send(stream, head + body + ["END"])
     assert stream.readline().startswith("OK rows=") and stream.readline() == "OK\n"
 
-    found = check_report(stream, terms, readings, excluded, given_bias, ending)
-    for count in range(1, amendments + 1):
-        wells = rng.choices(list(layout), k=rng.choice([1, 2, 5]))
-        stream.write(f"AMEND {' '.join(map(name, wells))}\n")
-        stream.flush()
-        excluded.update(wells)
-        found = check_report(stream, terms, readings, excluded, given_bias, f"{ending} amended={count}")
-    return found
+
+def send_amendment(stream, rng, plate):
+    """Leaves out a few wells, on the server and in `plate`. The report is left to be read."""
+    wells = rng.choices(list(plate.terms.layout), k=rng.choice([1, 2, 5]))
+    send(stream, [f"AMEND {' '.join(map(name, wells))}"])
+    plate.excluded.update(wells)
+    plate.amendments += 1
 
 
-def check_report(stream, terms, readings, excluded, given_bias, ending):
-    """Returns the reason for rejecting the plate, the count of each status, and the bias removed."""
-    layout, _, criteria = terms
+def check_report(stream, plate, choice):
+    """Reads a report, compares it with the model's, and returns its outcome."""
+    layout, _, criteria = plate.terms
+    readings, excluded = plate.readings, plate.excluded
+    ending = choice.ending + (f" amended={plate.amendments}" if plate.amendments else "")
     usable = {w: v for w, v in readings.items() if w not in excluded and layout[w] != "X"}
-    reason, z_prime, scores, bias = model.assess(layout, usable, criteria, given_bias)
+    reason, z_prime, scores, bias = model.assess(layout, usable, criteria, choice.given_bias)
     first_line = stream.readline()
     assert first_line.endswith(f"{ending}\n"), first_line
     _, _, verdict, *fields = first_line.removesuffix(f"{ending}\n").split()
@@ -141,27 +170,50 @@ def check_report(stream, terms, readings, excluded, given_bias, ending):
     assert list(header)[-3:] == ["wells", "promising", "doubtful"]
     assert (int(header["wells"]), int(header["promising"])) == (len(layout), statuses["promising"])
     assert int(header["doubtful"]) == statuses["doubtful"]
-    return reason, statuses, bias
+    return Outcome(reason, statuses, bias)
+
+
+def check_and_amend(stream, rng, plate, choice, amendments):
+    """Checks a sent plate's report, and again after each amendment. Returns the last outcome."""
+    outcome = check_report(stream, plate, choice)
+    for _ in range(amendments):
+        send_amendment(stream, rng, plate)
+        outcome = check_report(stream, plate, choice)
+    return outcome
+
+
+def check_lone_plate(stream, rng, rows, columns):
+    """Sends a plate on new terms, while the choice is still `own`. Returns its outcome."""
+    plate = make_plate(rng, make_terms(rng, rows, columns))
+    send_plate(stream, rng, plate, "PLATE")
+    return check_report(stream, plate, OWN)
 
 
 def check_choices(stream, rng, rows, columns, amendments=0):
     """Sends a reference, and a plate under each choice. Returns whether the reference was used."""
-    terms = _, window, criteria = make_terms(rng, rows, columns)
-    reason, _, bias = check_plate(stream, rng, terms, "REFERENCE", amendments=amendments)
-    choices = [("own", None, ""), ("none", ({}, {}), " bias=none")]
-    is_kept = reason == "none" and any(bias)
-    if is_kept:
-        choices.append(("reference", bias, " bias=reference reference=p"))
+    terms = make_terms(rng, rows, columns)
+    reference = make_plate(rng, terms)
+    send_plate(stream, rng, reference, "REFERENCE")
+    outcome = check_and_amend(stream, rng, reference, OWN, amendments)
 
-    for choice, given_bias, ending in rng.sample(choices, len(choices)):
-        stream.write(f"BIAS {choice}\n")
-        stream.flush()
+    choices = [OWN, NONE]
+    is_kept = outcome.reason == "none" and any(outcome.bias)
+    if is_kept:
+        choices.append(Choice("reference", outcome.bias, " bias=reference reference=p"))
+
+    for choice in rng.sample(choices, len(choices)):
+        send(stream, [f"BIAS {choice.word}"])
         assert stream.readline() == "OK\n"
 
         # None of these changes discards the reference.
-        layout = make_layout(rng, rows, columns)
-        terms = layout, window * rng.uniform(0.1, 10), criteria | {"min_score": rng.choice([0, 50])}
-        check_plate(stream, rng, terms, "PLATE", given_bias, ending, amendments)
+        later_terms = Terms(
+            make_layout(rng, rows, columns),
+            terms.window * rng.uniform(0.1, 10),
+            terms.criteria | {"min_score": rng.choice([0, 50])},
+        )
+        plate = make_plate(rng, later_terms)
+        send_plate(stream, rng, plate, "PLATE")
+        check_and_amend(stream, rng, plate, choice, amendments)
     return is_kept
 
 
@@ -170,10 +222,10 @@ def main():
         stream = socket.create_connection(("127.0.0.1", PORT), timeout=60).makefile("rw")
         shapes = [(2, 3), (4, 6), (8, 12), (16, 24)] * 100 + [(32, 48), (64, 96)] * 4
         rng = random.Random(1)
-        results = [check_plate(stream, rng, make_terms(rng, *shape)) for shape in shapes]
-        reasons = {reason for reason, _, _ in results}
+        outcomes = [check_lone_plate(stream, rng, *shape) for shape in shapes]
+        reasons = {outcome.reason for outcome in outcomes}
         assert len(reasons) == 4, f"some verdict was never tried: {reasons}"
-        statuses = {status for _, counts, _ in results for status in counts}
+        statuses = {status for outcome in outcomes for status in outcome.statuses}
         assert len(statuses) == 7, f"some status was never tried: {statuses}"
 
         shapes = [(2, 3), (4, 6), (8, 12), (16, 24)] * 40 + [(64, 96)] * 3
