@@ -1,12 +1,28 @@
 # Assay plates made comparable
 
-A TCP server that turns streamed plate readings into scores against each plate's own controls. It
-rejects a plate whose controls don't separate, removes row and column bias by median polish, and
-names the promising wells. It can take the bias from a reference plate instead, or leave it in. It
-saves nothing and has no sign-in, and connections share nothing. It's meant for a trusted network,
-where one address may hold every connection.
+This is a TCP server that scores the readings from laboratory plates, so that one plate can be
+compared with another. You send it a plate's layout and its readings. It sends back a score for each
+well, names the promising wells, and says whether the plate can be trusted.
+
+Drug researchers test compounds in plastic plates that hold a grid of tiny wells. A well with a
+compound to test is a **sample**, and it's **active** if that compound has an effect. Every plate
+reads a little differently, so each also has **controls**, which are wells whose result is known
+beforehand. Some are made to show no effect, and others the full effect. The server scores each
+sample on a scale from 0, for the first kind, to 100, for the second. If the two kinds don't read
+clearly apart, it rejects the plate.
+
+A whole row or column can also read too high or too low, as when a plate's edge dries out. That's
+called **bias**. The server finds it by **median polish**: it subtracts each row's median from that
+row, then each column's median from that column, and repeats until nothing changes. It can take the
+bias from a reference plate instead, or leave it in. The readings can't always tell bias from a real
+effect, so read [the limits of the method](#the-limits-of-the-method) before you rely on a report.
+
+The server saves nothing and has no sign-in, and its connections share nothing. It's meant for a
+trusted network, where one address may hold every connection.
 
 ## Running it
+
+Build the server and start it:
 
     stet build
     tmp/main --listen 127.0.0.1:7400
@@ -15,7 +31,8 @@ Then, in another terminal:
 
     python3 example/send.py 127.0.0.1 7400 < example/plate.txt
 
-That sends this plate, whose row A reads far too low:
+That sends the plate below. Each of its four rows has a no-effect control (`N`), four samples (`S`)
+and a full-effect control (`F`). An effect lowers the reading, and row A reads far too low.
 
     LAYOUT NSSSSF NSSSSF NSSSSF NSSSSF
     CRITERIA full_effect=lower min_controls=3 min_z_prime=0.5 min_score=50
@@ -27,7 +44,8 @@ That sends this plate, whose row A reads far too low:
     EXCLUDE D4
     END
 
-The reply, with most of its wells left out here, finds that only C3 is active:
+The reply finds that only C3 is active. A2 read almost as low, but that was its row's bias. Most of
+the wells are left out here:
 
     OK rows=4 columns=6 sample=16 no_effect=4 full_effect=4 unused=0
     OK
@@ -41,13 +59,15 @@ The reply, with most of its wells left out here, finds that only C3 is active:
 
 ## The protocol
 
+### Commands
+
 A command is one line of UTF-8, of at most 16,384 bytes. Send `LAYOUT` and `CRITERIA`, and then any
 number of plates, one at a time. Either can be sent again between plates.
 
 | Command | Meaning | Reply |
 |-|-|-|
 | `LAYOUT row…` | A word for each row, and a letter for each well: `S` sample, `N` no-effect control, `F` full-effect control, `X` unused. Up to 64 rows of 96, with at least two `N` and two `F`. | `OK`, with counts |
-| `CRITERIA …` | The agreed test, with all four of `full_effect` (`higher` or `lower` than no effect), `min_controls` (2 or more, of each kind), `min_z_prime` (0 to 1) and `min_score`. | `OK` |
+| `CRITERIA …` | The agreed test, with all four of `full_effect` (`higher` or `lower` than no effect), `min_controls` (2 or more, of each kind), `min_z_prime` (0 to 1, for how clearly the controls must separate) and `min_score` (for a sample to be promising). | `OK` |
 | `BIAS own`, `BIAS none` or `BIAS reference` | Chooses the bias that later plates lose (see below). It can be sent at any time outside a plate. | `OK` |
 | `PLATE name` | Begins a plate. | none |
 | `REFERENCE name` | Begins a reference plate, which is read and ended like any other. | none |
@@ -58,10 +78,12 @@ number of plates, one at a time. Either can be sent again between plates.
 
 Rows are `A` to `Z` and then `AA` onward. `B07` means `B7`, and is reported as `B7`.
 
-Words are separated by spaces or tabs, so a row can be pasted from a spreadsheet. **Write `NA` for an
-empty cell.** In a `READ`, between the well's name and the last value, every tab must come straight
+Words are separated by spaces or tabs, so a row can be pasted from a spreadsheet. Write `NA` for an
+empty cell. In a `READ`, between the well's name and the last value, every tab must come straight
 after a word, or the line is refused as `bad_reading`. With spaces alone, a value that's left out
 can't be noticed, and each later reading goes to the well on its left.
+
+### Reports
 
 A report is a `PLATE` line, a `WELL` line for each well in row order, and an `END` line.
 
@@ -79,17 +101,49 @@ A report is a `PLATE` line, a `WELL` line for each well in row order, and an `EN
   `unreliable` (a sample on a rejected plate), `control`, `missing` or `excluded`.
 - A value that doesn't exist is `NA`.
 
-**Any error closes the connection,** so that no plate is scored from input that was only partly
-understood. The last line is `ERROR code` and an explanation, which gives the number of a refused
-line. Reports that arrived whole before it stand. Connect again, and resend from the layout on, with
-any `BIAS` and reference. The server also hangs up after an hour of silence, or a minute of it within
-a line, and when it shuts down.
+### Errors
 
-**A report is whole only once its `END` line has arrived.** If the server is killed, or gives up on
+Any error closes the connection, so that no plate is scored from input that was only partly
+understood. Reports that arrived whole before it stand. Connect again, and resend from the layout on,
+with any `BIAS` and reference.
+
+A line that's refused gets `ERROR`, a code, the line's number and an explanation, as in
+`ERROR no_plate line 1: send PLATE first`.
+
+| Code | What was wrong |
+|-|-|
+| `bad_command` | The command is unknown, has the wrong words after it, or isn't UTF-8. |
+| `bad_shape` | The layout doesn't have 1 to 64 rows, all with the same 1 to 96 wells. |
+| `bad_role` | The layout has a letter other than `S`, `N`, `F` or `X`. |
+| `too_few_controls` | The layout has fewer than two `N` wells, or fewer than two `F` wells. |
+| `bad_criteria` | A setting is missing, repeated, unknown or out of range. |
+| `bad_name` | The plate's name has a character that's unsafe to print, such as a control character. |
+| `bad_reading` | A value isn't `NA` or a number in range, or tabs leave a cell empty. |
+| `no_such_well` | A well's name is malformed or off the plate, or a `READ` runs past the end of its row. |
+| `already_read` | A well was read twice on one plate. |
+| `no_layout` | A plate began before any `LAYOUT`. |
+| `no_criteria` | A plate began before any `CRITERIA`. |
+| `no_reference` | `PLATE` was sent under `BIAS reference`, and the connection has no reference. |
+| `no_plate` | `READ`, `EXCLUDE` or `END` was sent outside a plate, or `AMEND` before any had ended. |
+| `plate_open` | A command other than `READ`, `EXCLUDE` or `END` was sent within a plate. |
+| `too_long` | The line has more than 16,384 bytes. |
+| `unfinished` | The input ended in the middle of a line or a plate. |
+
+Three more errors aren't about a line, so they have just a code and an explanation.
+
+| Code | What happened |
+|-|-|
+| `idle` | Nothing arrived for an hour, or for a minute within a line. |
+| `full` | The server has no room for another client, so try again later. |
+| `stopping` | The server is shutting down. A client that's in a long stream may not be told. |
+
+### Reading the replies
+
+A report is whole only once its `END` line has arrived. If the server is killed, or gives up on
 a client that's behind with its reading, a reply can stop anywhere, with no `ERROR` line.
 example/send.py exits with 0 only if every reply came back whole.
 
-**Read the replies while you send,** as example/send.py does. No amount of unread replies is sure to
+Read the replies while you send, as example/send.py does. No amount of unread replies is sure to
 be kept. Once the network's buffers are full, a client is made to wait, and if it doesn't make room
 it's dropped after a minute, or within four seconds of a shutdown. It can then lose reports that
 were already sent. And a client that sends on after an error, without reading, can lose earlier
