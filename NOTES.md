@@ -54,8 +54,5 @@
 - A plate with good controls and no usable samples is accepted, with nothing promising.
 - The arithmetic is in 64-bit floats, so a Z′ that equals the minimum on paper may fall a last digit
   to either side of it. The verdict follows the Z′ that's reported.
-- The controls take no part in the polish, which would take their effect for bias.
-- The samples' overall level is kept, so a plate of nothing but active compounds keeps them all. A
-  bias in the controls' own columns moves every score, corrected or not.
 - The polish takes rows first. It has settled when no median is as large as 0.0001 points. One that
   hasn't settled after its 100 rounds isn't flagged.

@@ -151,55 +151,70 @@ reports and the `ERROR` line.
 
 ## The method
 
-Only usable wells take part: those that were read, and are neither excluded nor unused.
+Only **usable** wells take part: those that were read, and are neither excluded nor unused.
 
-1. **The test.** Z′ is 1 − 3 × (sd of N + sd of F) / |mean of F − mean of N|, on the readings as
-   they came, with sample standard deviations. A plate is accepted if it has enough controls, Z′ is
-   at least the minimum, and full effect lies on the agreed side.
+1. **The test.** Z′ ("Z prime") measures how clearly the two kinds of control separate, and is 1 at
+   best. It's 1 − 3 × (sd of N + sd of F) / |mean of F − mean of N|, where sd is the sample standard
+   deviation of the readings as they came. A plate is accepted if it has enough controls, Z′ is at
+   least the minimum, and full effect lies on the agreed side.
 2. **The scale.** A well scores 0 at the median of N, and 100 at the median of F. If there's no such
    scale, the plate is rejected and has no scores.
 3. **The bias.** Row and column medians are subtracted from the samples until they settle, or for
    100 rounds (Tukey's median polish). Each sample's score then loses the amount by which its row
-   and its column differ from the median row and column. Controls aren't corrected, and nor is a row
-   or a column with fewer than three usable samples. That's `BIAS own`, and the next section has the
-   other choices.
+   and its column differ from the median row and column. Controls take no part in this, and aren't
+   corrected. That's `BIAS own`, and the next section has the other choices.
 4. **The result.** A sample's *uncorrected score* is its own reading on the scale, before any bias is
    removed. Both scores are rounded to two places. A sample on an accepted plate is **promising** if
    both are at least the minimum, and **doubtful** if its score is but its uncorrected score isn't.
    If its score is below the minimum it's **inactive**, whatever its uncorrected score.
 
-Median polish supposes that most samples in each row and column are inactive. If half or more are
-active, as in a dose series, their effect is taken for bias. If half or more of the rows or columns
-read as active, the others are raised toward them, so a well that read as no effect can score 100.
-With only two columns of samples, one is enough. Such a well is doubtful, and it's for you to decide
-whether to retest it.
+### Short rows and columns
 
-The readings can't tell a biased line from a line of active compounds, so the rule has two limits:
+A row with only one or two usable samples is **short**. It isn't corrected, since one active compound
+would look just like bias. But it still counts when the median row is found. With the server running:
 
-- **A real active in a line that's biased toward no effect can come out doubtful.**
-- **A line that's mostly active can still come out inactive.**
+    python3 example/send.py 127.0.0.1 7400 < example/short_rows.txt
 
-**A row with one or two usable samples isn't corrected, but it counts as a row** when the median row
-is found. It stands at the median of three values: its samples' scores, less what the polish took
-from their columns, and the median of all the plate's samples for each one that it lacks. So one
-active well can't make it look biased. The median row is never put above both that median of the
-samples and every longer row, nor below them all. Columns are counted in the same way.
+That sends a plate whose rows C and D are short. Row A reads 40 too low, and C3 is active.
+
+    LAYOUT NSSSF NSSSF NSSXF NSSXF
+    CRITERIA full_effect=higher min_controls=2 min_z_prime=0.5 min_score=50
+    PLATE short
+    READ A1 0 -40 -40 -40 100
+    READ B1 0   0   0   0 100
+    READ C1 0   0  60  NA 100
+    READ D1 0   0   0  NA 100
+    END
+
+The plate's **level** is the median of all its samples, which here is 0. A short row is made up to
+three values with that level, and stands at their median:
+
+| Row | Its values | It stands at |
+|-|-|-|
+| A | −40, −40 and −40 | −40 |
+| B | 0, 0 and 0 | 0 |
+| C | 0, 60 and the level, 0 | 0 |
+| D | 0, 0 and the level, 0 | 0 |
+
+So the one active well doesn't make row C look biased. The median row stands at 0, and row A is
+raised by 40. If only rows A and B had counted, they would have met at −20. Most of the wells are
+left out here:
+
+    OK rows=4 columns=5 sample=10 no_effect=4 full_effect=4 unused=2
+    OK
+    PLATE short accepted reason=none z_prime=1 wells=20 promising=1 doubtful=0
+    WELL A2 sample -40 0.00 both inactive
+    WELL B2 sample 0 0.00 both inactive
+    WELL C3 sample 60 60.00 column_only promising
+    END short
+
+Two more parts of the rule make no difference to this plate. A short row's values are its samples'
+scores, less what the polish took from their columns. And the median row is never put above both the
+level and every longer row, nor below them all. Short columns are treated in the same way.
 
 So with no noise or actives, a lone biased row is leveled and no other sample moves, whatever the
 gaps. It needs three usable samples or more, under half of the plate's, and two other rows that have
-at least one. Likewise a column. Short of that, **the readings can't tell which lines are the biased
-ones,** and the report doesn't flag it:
-
-- With only one other row, the two can meet halfway, so that both are off by half of the bias.
-- If biased lines hold half of the samples or more, their bias can be taken for the samples' level,
-  and kept.
-- A short line whose two samples are both active counts as a biased one.
-
-**Gaps can also lead the polish astray, and on a small plate two are enough to lose its actives.**
-On four rows of `NSSSSF`, let column 2 read 60 too high, and C4 and D5 be actives of 60. With A2
-missing, both are found. With B3 left out as well, both score 45.00 and are inactive. An excluded
-well is a gap like any other, so an `AMEND` can cause this. With many gaps, the polish can
-occasionally leave 20 points of bias or more behind. The report flags neither.
+at least one. The same goes for a column.
 
 ## Choosing the bias
 
@@ -211,15 +226,14 @@ occasionally leave 20 points of bias or more behind. The report flags neither.
 
 Under every choice, a plate's verdict, Z′ and scale come from its own controls.
 
-A reference is a plate whose sample wells hold only solvent. Its report is what `PLATE` would give
-under `own`, and sending it doesn't change the choice. Its bias is kept in score points, unrounded,
-and without its overall level. A row or a column is corrected just when it had three usable samples
-or more on the reference, however few it has on the later plate.
+A reference is a plate whose sample wells hold only solvent, with no compound in it, so that any
+difference between its rows or columns is bias. Its report is what `PLATE` would give under `own`,
+and sending it doesn't change the choice. Its bias is kept in score points, unrounded, and without
+its overall level. A row or a column is corrected just when it had three usable samples or more on
+the reference, however few it has on the later plate.
 
 A reference is kept if it's accepted, and some row or column of it has three usable samples or more.
-Otherwise it gets its report as usual, and leaves the connection with no reference. **Where a
-reference covers only some lines, the correction field is the only sign:** a later plate still says
-`bias=reference`, and keeps the bias of the other lines, which can make false hits.
+Otherwise it gets its report as usual, and leaves the connection with no reference.
 
 A reference that's kept serves any number of plates on its connection, until one of these is sent:
 
@@ -229,9 +243,6 @@ A reference that's kept serves any number of plates on its connection, until one
 
 A discarded reference never comes back, though a plate that it had already corrected still loses its
 bias if it's amended. Under `BIAS reference` with no reference, `PLATE` is refused as `no_reference`.
-
-**Later plates are supposed to have the reference's bias, and nothing checks that.** If theirs is
-different, they lose bias that they don't have and keep what they do, and the report doesn't flag it.
 
 With the server running:
 
@@ -310,8 +321,8 @@ The plate is rejected, and then accepted. Most of the wells are left out here:
 
 - Exclusions add up, with those that were sent before `END`, and none can be taken back. Naming a
   well that's already excluded is harmless, and still gets a report.
-- Leaving out a sample can change the other samples' scores, and on a small plate it can lose an
-  active (see the method's limits). So compare the amended report with the earlier one.
+- Leaving out a sample can change the other samples' scores (see [Gaps](#gaps)), so compare the
+  amended report with the earlier one.
 - The plate keeps the layout, criteria and source of bias that it began with, whatever has been sent
   since. Wells are named as in `EXCLUDE`, on that layout.
 - `AMEND` is refused as `plate_open` within a plate, and as `no_plate` if none has ended.
@@ -324,6 +335,56 @@ The plate is lost with its connection, so after any error, or an hour of silence
 again. To read the report before you type an `AMEND`, keep the client's input open:
 
     cat example/plate.txt - | python3 example/send.py 127.0.0.1 7400
+
+## The limits of the method
+
+The readings alone can't always tell bias from a real effect. In this section, a **line** is a row or
+a column.
+
+### Many active samples
+
+Median polish supposes that most samples in each line are inactive. For a plate where that isn't so,
+use `BIAS reference` or `BIAS none`.
+
+- If half or more of a line's samples are active, as in a series of doses, their effect is taken for
+  bias. So a line that's mostly active can come out inactive.
+- If half or more of the rows or columns read as active, the others are raised toward them, so a well
+  that read as no effect can score 100. With only two columns of samples, one is enough. Such a well
+  is doubtful, and it's for you to decide whether to retest it.
+- A real active in a line that's biased toward no effect can come out doubtful too.
+
+### Too few samples to tell which lines are biased
+
+The report flags none of these.
+
+- If a biased row has only one other row beside it, the two can meet halfway, so that both are off by
+  half of the bias. The same goes for a column.
+- If biased lines hold half of the samples or more, their bias can be taken for the samples' level,
+  and kept.
+- A short line whose two samples are both active counts as a biased one.
+
+### Gaps
+
+A gap is a sample that's missing or excluded, so an `AMEND` can cause either of these. The report
+flags neither.
+
+- On a small plate, two gaps are enough to lose its actives. On four rows of `NSSSSF`, let column 2
+  read 60 too high, and C4 and D5 be actives of 60. With A2 missing, both are found. With B3 left out
+  as well, both score 45.00 and are inactive.
+- With many gaps, the polish can occasionally leave 20 points of bias or more behind.
+
+### References
+
+- Later plates are supposed to have the reference's bias, and nothing checks that. If theirs is
+  different, they lose bias that they don't have and keep what they do, and the report doesn't flag it.
+- If a reference covers only some lines, a later plate keeps the bias of the others, which can make
+  false hits. It still says `bias=reference`, so each well's correction field is the only sign.
+
+### Controls
+
+- The samples' overall level is kept, so a plate of nothing but active compounds keeps them all. For
+  the same reason, a bias in the controls' own columns moves every score, corrected or not.
+- Excluded controls don't count in the test, so an `AMEND` can make a rejected plate pass.
 
 ## What's proved, and what's tested
 

@@ -72,7 +72,7 @@ def check_readme_examples():
     """README.md shows each example's commands, and then some lines of its reply, in their order."""
     paragraphs = (EXAMPLE.parent / "README.md").read_text(encoding="utf-8").split("\n\n")
     blocks = [dedent(each) + "\n" for each in paragraphs if each.startswith("    ")]
-    for name in ["plate.txt", "reference.txt", "amend.txt"]:
+    for name in ["plate.txt", "short_rows.txt", "reference.txt", "amend.txt"]:
         commands = (EXAMPLE / name).read_text()
         shown = blocks[blocks.index(commands) + 1].splitlines()
         code, printed = run_client(commands.encode())
