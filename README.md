@@ -357,7 +357,7 @@ use `BIAS reference` or `BIAS none`.
 
 The report flags none of these.
 
-- If a biased row has only one other row beside it, the two can meet halfway, so that both are off by
+- If a plate has only a biased row and one other, the two can meet halfway, so that both are off by
   half of the bias. The same goes for a column.
 - If biased lines hold half of the samples or more, their bias can be taken for the samples' level,
   and kept.
@@ -388,69 +388,87 @@ flags neither.
 
 ## What's proved, and what's tested
 
+A rule that's proved has been checked by Stet's compiler for every possible input. One that's tested
+has only been tried on some. These two commands check everything in this section:
+
+    stet prove --thorough
+    stet test --thorough --scripts
+
+### The three main rules are proved
+
+1. **A plate whose controls fail the agreed test never yields a promising result.** A plate is
+   accepted exactly when its usable controls pass that test, and one that fails has no promising or
+   doubtful well.
+2. **Missing or excluded wells never influence another well's score.** They have no score of their
+   own. The verdict, Z′, the other wells' results and a reference's bias are all worked out as if
+   those wells weren't on the plate. So leaving a well out can change them, but what it read can't.
+3. **Every well in the layout is reported exactly once per plate, under its original position,** and
+   with its own role and reading.
+
+### What the proofs leave out
+
+It isn't proved that the polish finds the right bias, on a plate or on a reference. That's only
+tested. The proved rules hold whatever it finds, so a well that's reported as corrected may still be
+biased, and a real active may come out inactive.
+
 The proofs follow a line from when it's read to when its reply is handed to the connection. They
 don't show that the work finishes or that the reply arrives, and they suppose that Stet's libraries
 do what they claim. src/grammar.stet is the protocol that they go by.
 
-**It isn't proved that the polish finds the right bias,** on a plate or on a reference. That's only
-tested. The rules below hold whatever it finds, so a well that's reported as corrected may still be
-biased, and a real active may come out inactive.
+### Also proved
 
-### Proved
+These rules are about scores and statuses:
 
-What's sent:
+- A plate's Z′ and its reason follow the method above, in 64-bit floats.
+- A usable well has a score exactly when the controls give a scale. The score is its own reading on
+  that scale, less the bias that was found for its own row and column if it's a sample, rounded to
+  two places.
+- No well is promising unless its uncorrected score reaches the minimum, whatever bias is found. On
+  an accepted plate, each usable sample whose score reaches the minimum is promising if its
+  uncorrected score does too, and otherwise doubtful. No other well is either. Each other status is
+  given just when the protocol says.
+- A sample's row or column is reported as corrected exactly when it had three usable samples or more
+  on the plate that was polished: its own under `own`, and the reference under `reference`.
+- The median of any list of numbers is halfway between its middle values.
 
-- A line is taken exactly when it fits the limit on size, and is a well-formed command that's allowed
-  at that point. So a `READ` is refused if tabs leave an empty cell between its well's name and its
-  last value.
-- `LAYOUT`, `CRITERIA` and `BIAS` put in force what was sent, and each letter gives the role of the
-  well in its place. A well's name means that well and no other. A connection starts with `own` and
-  no reference.
-- A `READ` that's taken puts each value in its own well, and is refused if any of those wells has
-  been read. An `EXCLUDE` that's taken leaves out every well that it names, and changes no reading.
-  Neither touches another well, and no other command changes an open plate's wells.
-- A plate begins empty, and its layout, criteria and source of bias can't change while it's open.
-  `END` reports the open plate and closes it.
-- An `AMEND` that's taken does to the plate that ended last just what `EXCLUDE` would have, and its
-  report is just what `END` would then have given, apart from `amended=`, which counts that plate's
-  `AMEND`s. No other command changes that plate.
-- A `PLATE` follows the choice of `BIAS`, and a `REFERENCE` is reported as a plate is under `own`.
+These are about the choice of bias:
+
+- A connection starts with `own` and no reference. A `PLATE` follows the choice of `BIAS`, and a
+  `REFERENCE` is reported as a plate is under `own`.
 - A connection keeps only its latest reference, as last amended, and exactly when that passed its
   test and has a row or a column with three usable samples or more. A change to the layout's size or
   to the controls' test discards it.
 - Under `BIAS reference`, a plate loses the bias of the reference that was kept when it began.
+- Under `none` or `reference`, what one sample of a `PLATE` reads never changes another well's score
+  or status. Under `none`, each score is the uncorrected one, and no well is doubtful.
+
+These are about what each command does:
+
+- `LAYOUT`, `CRITERIA` and `BIAS` put in force what was sent, and each letter gives the role of the
+  well in its place. A well's name means that well and no other.
+- A plate begins empty, and its layout, criteria and source of bias can't change while it's open.
+  `END` reports the open plate and closes it.
+- A `READ` that's taken puts each value in its own well, and is refused if any of those wells has
+  been read. An `EXCLUDE` that's taken leaves out every well that it names, and changes no reading.
+  Neither touches another well, and no other command changes an open plate's wells.
+- An `AMEND` that's taken does to the plate that ended last just what `EXCLUDE` would have, and its
+  report is just what `END` would then have given, apart from `amended=`, which counts that plate's
+  `AMEND`s. No other command changes that plate.
+
+And these are about the connection:
+
+- A line is taken exactly when it fits the limit on size, and is a well-formed command that's allowed
+  at that point. So a `READ` is refused if tabs leave an empty cell between its well's name and its
+  last value.
 - A connection carries out each line once and in order. After a refused line it carries out nothing,
   and gives no more reports.
 - Unless the connection fails, each reply is sent once, and an error is sent for a refused line, or
   for input that ends with a plate open.
-
-What's reported:
-
-- A plate is accepted exactly when its usable controls pass the agreed test, and a plate that fails
-  has no promising or doubtful well. Its Z′ and its reason follow the method above, in 64-bit floats.
-  Excluded controls don't count, so an `AMEND` can make a rejected plate pass.
-- No well is promising unless its uncorrected score reaches the minimum, whatever bias is found.
-- On an accepted plate, each usable sample whose score reaches the minimum is promising if its
-  uncorrected score does too, and otherwise doubtful. No other well is either. Each other status is
-  given just when the protocol says.
-- Missing and excluded wells have no score. The verdict, Z′, the other wells' results and a
-  reference's bias are all worked out as if those wells weren't on the plate. So leaving a well out
-  can change them, but what it read can't.
-- Under `none` or `reference`, what one sample of a `PLATE` reads never changes another well's score
-  or status. Under `none`, each score is the uncorrected one, and no well is doubtful.
-- A usable well has a score exactly when the controls give a scale. The score is its own reading on
-  that scale, less the bias that was found for its own row and column if it's a sample, rounded to
-  two places.
-- A sample's row or column is reported as corrected exactly when it had three usable samples or more
-  on the plate that was polished: its own under `own`, and the reference under `reference`.
-- The median of any list of numbers is halfway between its middle values.
-- A report has every well of the layout exactly once, with its own position, role and reading.
 - The text of a reply gives just what was worked out: the `PLATE` line's name, verdict, reason, Z′,
   counts and ending, with any `amended=`, every field of each `WELL` line, and the counts after
   `LAYOUT`.
-
-This program's own code can't crash on an index or a whole number that's out of range, short of a
-count that passes 2^63.
+- This program's own code can't crash on an index or a whole number that's out of range, short of a
+  count that passes 2^63.
 
 ### Checked at run time
 
@@ -459,10 +477,10 @@ scale. If they didn't, that connection would end with no report.
 
 ### Only tested
 
-- **The size of the bias.** test/compare.py compares some 1,500 made-up plates with a plain model,
-  under all three choices, and amends a third of them. Other tests plant a bias, or check that a
-  polish that settles leaves every row and column level. Plates with gaps are drawn at random, to
-  check that a lone biased line is leveled, and that a few actives move no other sample.
+- **The size of the bias.** test/compare.py compares some 1,500 made-up plates with the plain model in
+  test/model.py, under all three choices, and amends a third of them. Other tests plant a bias, or
+  check that a polish that settles leaves every row and column level. Plates with gaps are drawn at
+  random, to check that a lone biased line is leveled, and that a few actives move no other sample.
 - **That rounding does no harm.** Z′ is compared with whole-number arithmetic. Controls that are a
   last digit apart are tried for a scale that runs the agreed way.
 - **How words are written.** That covers the names of roles, statuses and corrections, that a column
